@@ -1,0 +1,59 @@
+// What there is to build with, and what an expression means.
+
+import ./expression { Expression }
+
+pub data Part<T: Owned> { value: T, quantity: Size }
+
+// A way of joining two values.
+pub data Operation<T: Owned> {
+  symbol: Text,
+  // Returns none if the two can't be joined this way, as in a division by zero.
+  apply: fn(T, T) -> T?,
+  // Promises that swapping the two values never changes the result.
+  is_commutative: Bool = false,
+  // Promises that, with either value held still, the results move in only one direction as the
+  // other grows. They may rise or fall, stay level, and have gaps where there's no result.
+  is_monotonic: Bool = false,
+}
+
+pub data Kit<T: Owned> { stock: List<Part<T>>, operations: List<Operation<T>> }
+
+// A NaN counts as no result, since it can't be sorted or be near anything.
+pub fn Operation.join<T: Owned + Equal>(self, left: T, right: T) -> T? {
+  value = try @apply(left, right)
+  if is_nan(value) { none } else { value }
+}
+
+// True of a float that isn't a number, and of any value that holds one.
+pub fn is_nan<T: Equal>(value: T) -> Bool { value != value }
+
+// Returns none if one of the joins has no result. The expression's positions must be in this kit.
+pub fn Kit.evaluate<T: Owned + Copy + Equal>(self, expression: Expression) -> T? {
+  match expression {
+    :part(position) => @stock[position].value
+    :join(operation, left, right) =>
+      @operations[operation].join(try @evaluate(left), try @evaluate(right))
+  }
+}
+
+// Writes an expression out, as in "100 + (220 || 330)".
+pub fn Kit.format<T: Owned + Shown>(self, expression: Expression) -> Text {
+  @format_with(expression, position => "{@stock[position].value}")
+}
+
+// The same, with your own name for each position in the stock.
+pub fn Kit.format_with(self, expression: Expression, name: fn(Size) -> Text) -> Text {
+  match expression {
+    :part(position) => name(position)
+    :join(operation, left, right) => {
+      symbol = @operations[operation].symbol
+      "{@format_operand(left, name)} {symbol} {@format_operand(right, name)}"
+    }
+  }
+}
+
+// The caller's operations have no precedence, so every inner join gets parentheses.
+fn Kit.format_operand(self, operand: Expression, name: fn(Size) -> Text) -> Text {
+  text = @format_with(operand, name)
+  if operand is :part(_) { text } else { "({text})" }
+}

@@ -1,0 +1,31 @@
+// Operations and kits that the tests share.
+
+import ./kit { Kit, Operation, Part }
+
+fn add(a: Int, b: Int) -> Int? { a.checked_add(b) }
+fn subtract(a: Int, b: Int) -> Int? { a.checked_sub(b) }
+fn multiply(a: Int, b: Int) -> Int? { a.checked_mul(b) }
+
+fn divide(a: Int, b: Int) -> Int? {
+  if b > 0 and a % b == 0 { a / b } else { none }
+}
+
+pub fn plus() -> Operation<Int> {
+  Operation { symbol: "+", apply: add, is_commutative: true, is_monotonic: true }
+}
+
+pub fn minus() -> Operation<Int> {
+  Operation { symbol: "-", apply: subtract, is_monotonic: true }
+}
+
+pub fn times() -> Operation<Int> {
+  Operation { symbol: "*", apply: multiply, is_commutative: true, is_monotonic: true }
+}
+
+// Exact division by a positive number, which is monotonic with many gaps.
+pub fn over() -> Operation<Int> { Operation { symbol: "/", apply: divide, is_monotonic: true } }
+
+// Each pair is a value and its quantity.
+pub fn kit_of<T: Owned + Copy>(stock: [(T, Int)], take operations: List<Operation<T>>) -> Kit<T> {
+  Kit { stock: stock.map(((value, quantity)) => Part { value, quantity }), operations }
+}
