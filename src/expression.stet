@@ -1,26 +1,17 @@
 // How parts are put together. The numbers are positions in a Kit's stock and in its operations.
 pub type Expression = part(Size) | join(Size, Expression, Expression)
 
-pub fn Expression.part_count(self) -> Int {
-  claim result == @leaves().size
+// Returns the stock position of each piece that it uses, from left to right.
+pub fn Expression.pieces(self) -> List<Int> {
+  claim result == @leaves()
 
   match self {
-    :part(_) => 1
-    :join(_, left, right) => left.part_count() + right.part_count()
+    :part(position) => [position]
+    :join(_, left, right) => left.pieces() + right.pieces()
   }
 }
 
-// Returns how many pieces it takes from one position in the stock.
-pub fn Expression.count_of(self, part: Int) -> Int {
-  claim result == @leaves().count(leaf => leaf == part)
-
-  match self {
-    :part(position) => Int(position == part)
-    :join(_, left, right) => left.count_of(part) + right.count_of(part)
-  }
-}
-
-// The stock position of each piece, from left to right.
+// The same list, for claims.
 pub spec fn Expression.leaves(self) -> [Int] {
   match self {
     :part(position) => [position]
@@ -28,8 +19,4 @@ pub spec fn Expression.leaves(self) -> [Int] {
   }
 }
 
-test "each piece is counted, however deep it is" {
-  expression = Expression.join(0, :part(2), :join(1, :part(0), :part(2)))
-  expect expression.part_count() == 3
-  expect [0, 1, 2].map(part => expression.count_of(part)) == [1, 0, 2]
-}
+expect Expression.join(0, :part(2), :join(1, :part(0), :part(2))).pieces() == [2, 0, 2]

@@ -1,5 +1,6 @@
 // Operations and kits that the tests share.
 
+import ./goal { Goal }
 import ./kit { Kit, Operation, Part }
 
 fn add(a: Int, b: Int) -> Int? { a.checked_add(b) }
@@ -29,3 +30,7 @@ pub fn over() -> Operation<Int> { Operation { symbol: "/", apply: divide, is_mon
 pub fn kit_of<T: Owned + Copy>(stock: [(T, Int)], take operations: List<Operation<T>>) -> Kit<T> {
   Kit { stock: stock.map(((value, quantity)) => Part { value, quantity }), operations }
 }
+
+fn gap(value: Int, target: Int) -> Int { (value - target).abs() }
+
+pub fn near(target: Int) -> Goal<Int, Int> { Goal { target, distance: gap, is_monotonic: true } }

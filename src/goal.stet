@@ -1,0 +1,31 @@
+import ./kit { is_nan }
+
+// What to aim for. D is the type of a distance, where less is closer.
+pub data Goal<T: Owned, D: Owned> {
+  target: T,
+  // Takes a value and then the target.
+  distance: fn(T, T) -> D,
+  // Promises that the distance never shrinks as a value moves away from the target, up or down.
+  // The two sides needn't be measured alike.
+  is_monotonic: Bool = false,
+}
+
+// Where a NaN turned up. It's neither closer nor farther than anything, so no answer would be
+// right.
+pub type NotANumber = part(Size) | target | distance
+
+pub NotANumber is Shown {
+  fn text(self) -> Text {
+    match self {
+      :part(position) => "the part at position {position} of the stock isn't a number"
+      :target => "the target isn't a number"
+      :distance => "the distance from a value to the target isn't a number"
+    }
+  }
+}
+
+pub fn Goal.measure<T: Owned, D: Owned + Equal>(self, value: T) -> D fails NotANumber {
+  distance = @distance(value, @target)
+  if is_nan(distance) { fail :distance }
+  distance
+}
