@@ -1,0 +1,131 @@
+// What small groups of parts can make: one sorted table for each number of parts.
+
+import ./drawer { Drawer }
+import ./groups { GroupId, Groups, Origin }
+import ./kit { Kit }
+
+// Equal results share a row. It may need several ways to make its value, since the rest of a
+// recipe can use up the parts of one.
+pub data Row<T: Owned> { value: T, ways: List<GroupId> }
+
+pub type Tables<T: Owned> {
+  pub readonly groups: Groups,
+  quantities: List<Int>,
+  // by_size[0] is the table for one part.
+  by_size: List<List<Row<T>>>,
+}
+
+type Candidate<T: Owned> { value: T, origin: Origin }
+
+// Candidates are merged in batches, so that memory goes by the results that are kept, and not by
+// the joins that are tried.
+const default_batch_size = 1 << 16
+
+// Starts with the table of single parts.
+pub fn Tables.new<T: Owned + Copy + Ordered>(kit: Kit<T>) -> Tables<T> {
+  quantities = kit.stock.map(part => Int(part.quantity))
+  var tables = Tables<T> { groups: Groups(), quantities, by_size: [] }
+  var batch = List<Candidate<T>>(), rows = List<Row<T>>()
+  for position, part in kit.stock {
+    if part.quantity > 0 {
+      batch.push(Candidate { value: part.value, origin: :part(position) })
+    }
+  }
+
+  tables.merge(edit batch, edit rows)
+  tables.by_size.push(rows)
+  tables
+}
+
+// The most parts that there's a table for.
+pub fn Tables.largest(self) -> Int { @by_size.size }
+
+// Returns the values that `size` parts can make, in ascending order.
+pub fn Tables.rows(self, size: Int) -> [Row<T>] { @by_size[size - 1] }
+
+// Adds the table for one more part, by joining every two smaller groups that the stock allows.
+pub fn Tables.grow<T: Owned + Copy + Ordered>(
+  edit self,
+  kit: Kit<T>,
+  batch_size: Int = default_batch_size,
+) {
+  size = @largest() + 1
+  var drawer = Drawer(@quantities), batch = List<Candidate<T>>(), rows = List<Row<T>>()
+  for smaller in 1..=size / 2 {
+    for at in 0..@rows(smaller).size {
+      // Two rows of the same table only need to meet once.
+      first_partner = if smaller * 2 == size { at } else { 0 }
+      partners = @rows(size - smaller)[first_partner..]
+      @propose(kit, @rows(smaller)[at], partners, edit drawer, edit batch)
+      if batch.size >= max(batch_size, rows.size) { @merge(edit batch, edit rows) }
+    }
+  }
+
+  @merge(edit batch, edit rows)
+  @by_size.push(rows)
+}
+
+// Adds each join of `row` with one of `partners` to the batch, in both orders where that matters.
+fn Tables.propose<T: Owned + Copy + Ordered>(
+  self,
+  kit: Kit<T>,
+  row: Row<T>,
+  partners: [Row<T>],
+  edit drawer: Drawer,
+  edit batch: List<Candidate<T>>,
+) {
+  for way in row.ways {
+    if not drawer.remove(@groups.pieces(way)) { panic("every group in a table is in stock") }
+    for partner in partners {
+      for other in partner.ways {
+        if not drawer.has(@groups.pieces(other)) { continue }
+        for index, operation in kit.operations {
+          if operation.join(row.value, partner.value) is some(value) {
+            batch.push(Candidate { value, origin: :join(index, way, other) })
+          }
+
+          if operation.is_commutative { continue }
+          if operation.join(partner.value, row.value) is some(value) {
+            batch.push(Candidate { value, origin: :join(index, other, way) })
+          }
+        }
+      }
+    }
+
+    drawer.put_back(@groups.pieces(way))
+  }
+}
+
+// Empties the batch into `rows`, which is the table that's being built.
+fn Tables.merge<T: Owned + Copy + Ordered>(
+  edit self,
+  edit batch: List<Candidate<T>>,
+  edit rows: List<Row<T>>,
+) {
+  batch.sort_with((a, b) => a.value < b.value)
+  known = rows.size
+  for equals in batch.chunks_by(candidate => candidate.value) {
+    value = equals[0].value
+    at = find_row(rows[..known], value) else {
+      rows.push(Row { value, ways: [] })
+      rows.size - 1
+    }
+
+    for candidate in equals {
+      way = @groups.add(candidate.origin)
+      if rows[at].ways.any(rival => @groups.pieces(rival) == @groups.pieces(way)) {
+        @groups.undo_add()
+      } else {
+        rows[at].ways.push(way)
+      }
+    }
+  }
+
+  rows.sort_with((a, b) => a.value < b.value)
+  batch.clear()
+}
+
+fn find_row<T: Owned + Ordered>(rows: [Row<T>], value: T) -> Int? {
+  at = rows.partition_point(row => row.value < value)
+  if at < rows.size and rows[at].value == value { at } else { none }
+}

@@ -1,0 +1,34 @@
+import ./samples { kit_of, minus, plus, times }
+
+// Each value in a table, with its ways written out.
+fn listing(kit: Kit<Int>, size: Int, batch_size: Int = default_batch_size) -> List<Text> {
+  var tables = Tables<Int>.new(kit)
+  while tables.largest() < size { tables.grow(kit, batch_size) }
+  tables.rows(size).map(row => {
+    ways = row.ways.map(way => kit.format(tables.groups.expression(way)))
+    "{row.value} = {ways.join(" = ")}"
+  })
+}
+
+test "single parts are sorted, and those that are out of stock are left out" {
+  expect listing(kit_of([(7, 1), (5, 0), (2, 3)], [plus()]), 1) == ["2 = 2", "7 = 7"]
+}
+
+test "a part is joined with itself only if there are two" {
+  expect listing(kit_of([(7, 1), (2, 2)], [plus()]), 2) == ["4 = 2 + 2", "9 = 2 + 7"]
+}
+
+test "both orders are tried where they differ" {
+  expect listing(kit_of([(7, 1), (2, 1)], [minus()]), 2) == ["-5 = 2 - 7", "5 = 7 - 2"]
+}
+
+test "equal results from the same pieces are kept once" {
+  expect listing(kit_of([(2, 2)], [plus(), times()]), 2) == ["4 = 2 + 2"]
+  expect listing(kit_of([(1, 1), (2, 1), (4, 1)], [plus()]), 3) == ["7 = 1 + (2 + 4)"]
+}
+
+test "equal results from different pieces share a row, even across batches" {
+  kit = kit_of([(11, 1), (12, 1), (13, 1), (14, 1)], [plus()])
+  expect listing(kit, 2, each(1, 100))
+    == ["23 = 11 + 12", "24 = 11 + 13", "25 = 11 + 14 = 12 + 13", "26 = 12 + 14", "27 = 13 + 14"]
+}
