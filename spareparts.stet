@@ -3,9 +3,39 @@
 pub module
 
 import ./src/expression as expressions
+import ./src/goal as goals
 import ./src/kit as kits
+import ./src/recipe as checked
+import ./src/search
+import ./src/tables as building
 
 pub type Expression = expressions.Expression
+pub type Goal<T: Owned, D: Owned> = goals.Goal<T, D>
 pub type Kit<T: Owned> = kits.Kit<T>
+pub type NotANumber = goals.NotANumber
 pub type Operation<T: Owned> = kits.Operation<T>
 pub type Part<T: Owned> = kits.Part<T>
+pub type Recipe<T: Owned, D: Owned> = checked.Recipe<T, D>
+
+// Returns the closest recipe for each number of parts up to `max_parts`, shortest first. A number
+// is left out if it gets no closer than a smaller one, so the last recipe is the best of all.
+pub fn closest<T: Owned + Copy + Ordered, D: Owned + Copy + Ordered>(
+  kit: Kit<T>,
+  goal: Goal<T, D>,
+  max_parts: Size,
+) -> List<Recipe<T, D>> fails NotANumber {
+  if kits.is_nan(goal.target) { fail :target }
+  if kit.stock.find_where(part => kits.is_nan(part.value)) is some(at) { fail :part(at) }
+
+  var tables = building.Tables<T>.new(kit), recipes = List<Recipe<T, D>>()
+  for size in 1..=kit.usable_pieces(max_parts) {
+    if tables.largest() < size { tables.grow(kit) }
+
+    to_beat = recipes.last()?.distance
+    expression = search.best_of_size(goal, tables, size, to_beat) else continue
+    recipe = checked.recipe_for(kit, goal, expression) else panic("what's found can be built")
+    checked.append(edit recipes, recipe)
+  }
+
+  recipes
+}

@@ -27,6 +27,15 @@ pub fn Operation.join<T: Owned + Equal>(self, left: T, right: T) -> T? {
 // True of a float that isn't a number, and of any value that holds one.
 pub fn is_nan<T: Equal>(value: T) -> Bool { value != value }
 
+// The most pieces that one recipe can have.
+pub fn Kit.usable_pieces(self, max_parts: Size) -> Size {
+  claim result == min(max_parts, @stock.sum(part => part.quantity))
+
+  var total: Size = 0
+  for part in @stock { total = min(total + part.quantity, max_parts) }
+  total
+}
+
 // Returns none if one of the joins has no result. The expression's positions must be in this kit.
 pub fn Kit.evaluate<T: Owned + Copy + Equal>(self, expression: Expression) -> T? {
   match expression {

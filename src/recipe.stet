@@ -42,3 +42,14 @@ pub fn recipe_for<T: Owned + Copy + Equal, D: Owned + Equal>(
   value = try kit.evaluate(expression)
   Recipe { expression, part_count: pieces.size, value, distance: goal.measure(value) }
 }
+
+// Adds a recipe, which has to be longer and strictly closer than all of those before it.
+pub fn append<T: Owned, D: Owned + Ordered>(
+  edit recipes: List<Recipe<T, D>>,
+  take recipe: Recipe<T, D>,
+) {
+  require recipes.all(shorter => shorter.part_count < recipe.part_count)
+  require recipes.all(shorter => recipe.distance < shorter.distance)
+
+  recipes.push(recipe)
+}

@@ -1,0 +1,56 @@
+import ./src/samples { kit_of, minus, near, over, plus, times }
+
+fn answers(kit: Kit<Int>, target: Int, max_parts: Size) -> List<Text> {
+  closest(kit, near(target), max_parts).map(it => "{it.value} = {kit.format(it.expression)}")
+}
+
+test "each extra part comes closer, until the stock runs out" {
+  expect answers(kit_of([(10, 2), (1, 1)], [plus()]), 100, 9)
+    == ["10 = 10", "20 = 10 + 10", "21 = 1 + (10 + 10)"]
+}
+
+test "no recipe has more parts than were asked for" {
+  expect answers(kit_of([(10, 9)], [plus()]), 100, 2) == ["10 = 10", "20 = 10 + 10"]
+}
+
+test "a longer recipe that only ties isn't listed" {
+  expect answers(kit_of([(10, 2)], [plus()]), 15, 2) == ["10 = 10"]
+}
+
+test "a number of parts that doesn't help is skipped, and the search goes on" {
+  recipes = closest(kit_of([(10, 3)], [plus(), over()]), near(11), 3)
+  expect recipes.map(recipe => (recipe.part_count, recipe.value)) == [(1, 10), (3, 11)]
+}
+
+test "two entries for one value are both used" {
+  expect answers(kit_of([(5, 1), (5, 1)], [plus()]), 100, 3) == ["5 = 5", "10 = 5 + 5"]
+}
+
+test "with nothing to use there are no recipes" {
+  expect answers(kit_of<Int>([], [plus()]), 5, 3).is_empty()
+  expect answers(kit_of([(5, 0)], [plus()]), 5, 3).is_empty()
+  expect answers(kit_of([(5, 1)], [plus()]), 5, 0).is_empty()
+}
+
+test "with no operations the nearest part is the answer" {
+  expect answers(kit_of([(3, 2), (8, 2)], []), 6, 4) == ["8 = 8"]
+}
+
+test "Countdown's famous 952 takes all six tiles" {
+  tiles = [25, 50, 75, 100, 3, 6].map(tile => (tile, 1))
+  recipes = closest(kit_of(tiles, [plus(), minus(), times(), over()]), near(952), 6)
+  expect recipes.last() is some(best) and best.value == 952 and best.part_count == 6
+}
+
+fn relative_error(value: F64, target: F64) -> F64 { ((value - target) / target).abs() }
+
+fn about(target: F64) -> Goal<F64, F64> {
+  Goal { target, distance: relative_error, is_monotonic: true }
+}
+
+test "a NaN in the stock, the target or a distance is refused" {
+  nan = 0.0 / 0.0
+  expect closest(kit_of([(1.0, 1), (nan, 1)], []), about(1.0), 2) fails :part(1)
+  expect closest(kit_of([(1.0, 1)], []), about(nan), 2) fails :target
+  expect closest(kit_of([(0.0, 1)], []), about(0.0), 2) fails :distance
+}
