@@ -19,20 +19,25 @@ pub type Recipe<T: Owned, D: Owned> = checked.Recipe<T, D>
 
 // Returns the closest recipe for each number of parts up to `max_parts`, shortest first. A number
 // is left out if it gets no closer than a smaller one, so the last recipe is the best of all.
+//
+// It needs tables for up to half of `max_parts`. Larger ones only save time, so it builds them
+// while each has at most `extra_table_size` entries. That never changes how close the answers are.
 pub fn closest<T: Owned + Copy + Ordered, D: Owned + Copy + Ordered>(
   kit: Kit<T>,
   goal: Goal<T, D>,
   max_parts: Size,
+  extra_table_size: Size = 250_000,
 ) -> List<Recipe<T, D>> fails NotANumber {
   if kits.is_nan(goal.target) { fail :target }
   if kit.stock.find_where(part => kits.is_nan(part.value)) is some(at) { fail :part(at) }
 
-  var tables = building.Tables<T>.new(kit), recipes = List<Recipe<T, D>>()
+  var tables = building.Tables<T>.new(kit), has_room = true, recipes = List<Recipe<T, D>>()
   for size in 1..=kit.usable_pieces(max_parts) {
-    if tables.largest() < size { tables.grow(kit) }
+    if tables.largest() < size / 2 { _ = tables.grow(kit, max_groups: none) }
+    if has_room and tables.largest() < size - 1 { has_room = tables.grow(kit, extra_table_size) }
 
     to_beat = recipes.last()?.distance
-    expression = search.best_of_size(goal, tables, size, to_beat) else continue
+    expression = search.best_of_size(kit, goal, tables, size, to_beat) else continue
     recipe = checked.recipe_for(kit, goal, expression) else panic("what's found can be built")
     checked.append(edit recipes, recipe)
   }

@@ -26,10 +26,12 @@ pub fn Groups.add(edit self, origin: Origin) -> GroupId {
   GroupId(@groups.size - 1)
 }
 
-// Forgets the group that was added last.
-pub fn Groups.undo_add(edit self) {
-  group = @groups.pop() else panic("a group was added")
-  @all_pieces.truncate(group.start)
+pub fn Groups.count(self) -> Int { @groups.size }
+
+// Forgets all but the first `count` groups.
+pub fn Groups.truncate(edit self, count: Size) {
+  if @groups.get(count) is some(group) { @all_pieces.truncate(group.start) }
+  @groups.truncate(count)
 }
 
 // Returns the stock position of each of its pieces, in ascending order.
@@ -49,7 +51,7 @@ test "a group knows its pieces and its expression" {
   (five, two) = (groups.add(:part(5)), groups.add(:part(2)))
   pair = groups.add(:join(0, five, two))
   _ = groups.add(:join(0, two, two))
-  groups.undo_add()
+  groups.truncate(3)
   triple = groups.add(:join(1, five, pair))
   expect groups.pieces(triple) == [2, 5, 5]
   expect groups.expression(triple) == :join(1, :part(5), :join(0, :part(5), :part(2)))

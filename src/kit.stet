@@ -27,6 +27,8 @@ pub fn Operation.join<T: Owned + Equal>(self, left: T, right: T) -> T? {
 // True of a float that isn't a number, and of any value that holds one.
 pub fn is_nan<T: Equal>(value: T) -> Bool { value != value }
 
+pub fn Kit.quantities(self) -> List<Int> { @stock.map(part => Int(part.quantity)) }
+
 // The most pieces that one recipe can have.
 pub fn Kit.usable_pieces(self, max_parts: Size) -> Size {
   claim result == min(max_parts, @stock.sum(part => part.quantity))

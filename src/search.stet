@@ -1,17 +1,154 @@
-// Finds the closest expression with a given number of parts.
+// Finds the closest expression with a given number of parts, which may be up to twice as many as
+// the tables hold, and one more.
+//
+// The tables were built up from the parts, and the search comes down from the target to meet them.
+// One operand of every join has at most half of its parts, so it's in a table. The search tries
+// each such operand for the outermost join, and then does the same inside the other operand, until
+// what remains is small enough to be in a table too.
 
+import ./drawer { Drawer }
 import ./expression { Expression }
 import ./goal { Goal, NotANumber }
-import ./tables { Tables }
+import ./groups { GroupId }
+import ./kit { Kit }
+import ./tables { Row, Tables }
+
+// A join that has one operand, and is waiting for the other.
+type Step<T: Owned> { operation: Size, operand: T, is_operand_left: Bool }
+
+type Search<T: Owned, D: Owned> {
+  kit: read Kit<T>,
+  goal: read Goal<T, D>,
+  tables: read Tables<T>,
+  drawer: Drawer,
+  // The outermost comes first.
+  steps: List<Step<T>> = [],
+  // The ways to make each step's operand, and after them those of the innermost value.
+  choices: List<[GroupId]> = [],
+  // One way from each of the choices, as `pick_ways` last found them.
+  picked: List<GroupId> = [],
+  to_beat: D?,
+  best: Expression? = none,
+}
 
 // Returns none if nothing of this size is strictly closer than `to_beat`.
 pub fn best_of_size<T: Owned + Copy + Ordered, D: Owned + Copy + Ordered>(
+  kit: Kit<T>,
   goal: Goal<T, D>,
   tables: Tables<T>,
   size: Int,
-  to_beat: D?,
+  take to_beat: D?,
 ) -> Expression? fails NotANumber {
-  best = try tables.rows(size).min_by(row => goal.measure(row.value))
-  if to_beat is some(bar) and goal.measure(best.value) >= bar { return none }
-  tables.groups.expression(best.ways[0])
+  require size / 2 <= tables.largest()
+
+  var search = Search<T, D> { kit, goal, tables, drawer: Drawer(kit.quantities()), to_beat }
+  search.fill(size)
+  search.best
+}
+
+// Tries every way to complete the steps with `size` more parts.
+fn Search.fill<T: Owned + Copy + Ordered, D: Owned + Copy + Ordered>(edit self, size: Int)
+    fails NotANumber {
+  tables = @tables
+  if size <= tables.largest() { return @fill_from(tables.rows(size)) }
+
+  for smaller in 1..=size / 2 {
+    for row in tables.rows(smaller) {
+      @choices.push(row.ways)
+      if @pick_ways() { @join_to(row.value, smaller, size - smaller) }
+      _ = @choices.pop()
+    }
+  }
+}
+
+// Tries each join of `operand` with `rest` more parts.
+fn Search.join_to<T: Owned + Copy + Ordered, D: Owned + Copy + Ordered>(
+  edit self,
+  operand: T,
+  operand_size: Int,
+  rest: Int,
+) fails NotANumber {
+  for operation in 0..@kit.operations.size {
+    for is_operand_left in [true, false] {
+      @steps.push(Step { operation, operand, is_operand_left })
+      @fill(rest)
+      _ = @steps.pop()
+
+      // Operands of the same size each get their own turn on the left.
+      if @kit.operations[operation].is_commutative or operand_size == rest { break }
+    }
+  }
+}
+
+fn Search.fill_from<T: Owned + Copy + Ordered, D: Owned + Copy + Ordered>(edit self, rows: [Row<T>])
+    fails NotANumber {
+  from rows
+
+  for row in rows { @offer(row) }
+}
+
+// Completes the steps with a row, and keeps that if it's the best so far and is in stock.
+fn Search.offer<T: Owned + Copy + Ordered, D: Owned + Copy + Ordered>(edit self, row: Row<T>)
+    fails NotANumber {
+  from row
+
+  value = @outcome(row.value) else return
+  distance = @goal.measure(value)
+  if @to_beat is some(bar) and distance >= bar { return }
+
+  @choices.push(row.ways)
+  if @pick_ways() {
+    @to_beat = distance
+    @best = @picked_expression()
+  }
+
+  _ = @choices.pop()
+}
+
+// What the steps make of an innermost value.
+fn Search.outcome<T: Owned + Copy + Equal, D: Owned>(self, innermost: T) -> T? {
+  var value = copy innermost
+  for step in reverse @steps {
+    operation = @kit.operations[step.operation]
+    value = try if step.is_operand_left {
+      operation.join(step.operand, value)
+    } else {
+      operation.join(value, step.operand)
+    }
+  }
+
+  value
+}
+
+// Looks for one way from each of the choices, such that the stock covers them all at once.
+fn Search.pick_ways(edit self, done: Size = 0) -> Bool {
+  if done == @choices.size { return true }
+
+  groups = @tables.groups
+  for way in @choices[done] {
+    pieces = groups.pieces(way)
+    if not @drawer.remove(pieces) { continue }
+
+    @picked.truncate(done)
+    @picked.push(way)
+    is_found = @pick_ways(done + 1)
+    @drawer.put_back(pieces)
+    if is_found { return true }
+  }
+
+  false
+}
+
+fn Search.picked_expression(self) -> Expression {
+  var inner = @tables.groups.expression(@picked[@steps.size])
+  for at, step in reverse @steps {
+    operand = @tables.groups.expression(@picked[at])
+    inner = if step.is_operand_left {
+      :join(step.operation, operand, inner)
+    } else {
+      :join(step.operation, inner, operand)
+    }
+  }
+
+  inner
 }

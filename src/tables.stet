@@ -23,8 +23,7 @@ const default_batch_size = 1 << 16
 
 // Starts with the table of single parts.
 pub fn Tables.new<T: Owned + Copy + Ordered>(kit: Kit<T>) -> Tables<T> {
-  quantities = kit.stock.map(part => Int(part.quantity))
-  var tables = Tables<T> { groups: Groups(), quantities, by_size: [] }
+  var tables = Tables<T> { groups: Groups(), quantities: kit.quantities(), by_size: [] }
   var batch = List<Candidate<T>>(), rows = List<Row<T>>()
   for position, part in kit.stock {
     if part.quantity > 0 {
@@ -44,12 +43,15 @@ pub fn Tables.largest(self) -> Int { @by_size.size }
 pub fn Tables.rows(self, size: Int) -> [Row<T>] { @by_size[size - 1] }
 
 // Adds the table for one more part, by joining every two smaller groups that the stock allows.
+// Gives up and returns false if that would take more than `max_groups` groups.
 pub fn Tables.grow<T: Owned + Copy + Ordered>(
   edit self,
   kit: Kit<T>,
+  max_groups: Int?,
   batch_size: Int = default_batch_size,
-) {
+) -> Bool {
   size = @largest() + 1
+  earlier_groups = @groups.count()
   var drawer = Drawer(@quantities), batch = List<Candidate<T>>(), rows = List<Row<T>>()
   for smaller in 1..=size / 2 {
     for at in 0..@rows(smaller).size {
@@ -57,12 +59,18 @@ pub fn Tables.grow<T: Owned + Copy + Ordered>(
       first_partner = if smaller * 2 == size { at } else { 0 }
       partners = @rows(size - smaller)[first_partner..]
       @propose(kit, @rows(smaller)[at], partners, edit drawer, edit batch)
-      if batch.size >= max(batch_size, rows.size) { @merge(edit batch, edit rows) }
+      if batch.size < max(batch_size, rows.size) and at + 1 < @rows(smaller).size { continue }
+
+      @merge(edit batch, edit rows)
+      if max_groups is some(limit) and @groups.count() - earlier_groups > limit {
+        @groups.truncate(earlier_groups)
+        return false
+      }
     }
   }
 
-  @merge(edit batch, edit rows)
   @by_size.push(rows)
+  true
 }
 
 // Adds each join of `row` with one of `partners` to the batch, in both orders where that matters.
@@ -114,7 +122,7 @@ fn Tables.merge<T: Owned + Copy + Ordered>(
     for candidate in equals {
       way = @groups.add(candidate.origin)
       if rows[at].ways.any(rival => @groups.pieces(rival) == @groups.pieces(way)) {
-        @groups.undo_add()
+        @groups.truncate(@groups.count() - 1)
       } else {
         rows[at].ways.push(way)
       }

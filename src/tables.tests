@@ -3,7 +3,7 @@ import ./samples { kit_of, minus, plus, times }
 // Each value in a table, with its ways written out.
 fn listing(kit: Kit<Int>, size: Int, batch_size: Int = default_batch_size) -> List<Text> {
   var tables = Tables<Int>.new(kit)
-  while tables.largest() < size { tables.grow(kit, batch_size) }
+  while tables.largest() < size { expect tables.grow(kit, none, batch_size) }
   tables.rows(size).map(row => {
     ways = row.ways.map(way => kit.format(tables.groups.expression(way)))
     "{row.value} = {ways.join(" = ")}"
@@ -31,4 +31,13 @@ test "equal results from different pieces share a row, even across batches" {
   kit = kit_of([(11, 1), (12, 1), (13, 1), (14, 1)], [plus()])
   expect listing(kit, 2, each(1, 100))
     == ["23 = 11 + 12", "24 = 11 + 13", "25 = 11 + 14 = 12 + 13", "26 = 12 + 14", "27 = 13 + 14"]
+}
+
+test "a table that's over the limit leaves nothing behind" {
+  kit = kit_of([(10, 1), (20, 1), (40, 1)], [plus()])
+  var tables = Tables<Int>.new(kit)
+  expect not tables.grow(kit, 2)
+  expect tables.largest() == 1 and tables.groups.count() == 3
+  expect tables.grow(kit, 3)
+  expect tables.rows(2).map(row => row.value) == [30, 50, 60]
 }

@@ -60,7 +60,7 @@ fn build(edit kit: Kit<Int>, expression: Expression) -> Int? {
 }
 
 fn expect_agreement(kit: Kit<Int>, goal: Goal<Int, Int>, max_parts: Int) {
-  recipes = spareparts.closest(kit, goal, max_parts)
+  recipes = spareparts.closest(kit, goal, max_parts, extra_table_size: each(0, 100, 1_000_000))
   expect recipes.map(recipe => (recipe.part_count, recipe.distance)) == model(kit, goal, max_parts)
   for recipe in recipes {
     var rest = copy kit
