@@ -54,3 +54,9 @@ test "a NaN in the stock, the target or a distance is refused" {
   expect closest(kit_of([(1.0, 1)], []), about(nan), 2) fails :target
   expect closest(kit_of([(0.0, 1)], []), about(0.0), 2) fails :distance
 }
+
+test "an exact hit ends the search, however much is allowed" {
+  most = 1 << 56
+  kit = kit_of([(3, most), (5, most)], [plus(), times()])
+  expect answers(kit, 15, most) == ["5 = 5", "15 = 3 * 5"]
+}

@@ -29,3 +29,8 @@ pub fn Goal.measure<T: Owned, D: Owned + Equal>(self, value: T) -> D fails NotAN
   if is_nan(distance) { fail :distance }
   distance
 }
+
+// True if nothing can be closer. Only a monotonic distance is known to be least at the target.
+pub fn Goal.is_unbeatable<T: Owned, D: Owned + Ordered>(self, distance: D) -> Bool {
+  @is_monotonic and distance <= @distance(@target, @target)
+}

@@ -6,6 +6,7 @@
 // each such operand for the outermost join, and then does the same inside the other operand, until
 // what remains is small enough to be in a table too.
 
+import ./crossing
 import ./drawer { Drawer }
 import ./expression { Expression }
 import ./goal { Goal, NotANumber }
@@ -15,6 +16,8 @@ import ./tables { Row, Tables }
 
 // A join that has one operand, and is waiting for the other.
 type Step<T: Owned> { operation: Size, operand: T, is_operand_left: Bool }
+
+type Verdict = kept | unbuildable | too_far
 
 type Search<T: Owned, D: Owned> {
   kit: read Kit<T>,
@@ -80,29 +83,51 @@ fn Search.join_to<T: Owned + Copy + Ordered, D: Owned + Copy + Ordered>(
   }
 }
 
+// Completes the steps from a table.
 fn Search.fill_from<T: Owned + Copy + Ordered, D: Owned + Copy + Ordered>(edit self, rows: [Row<T>])
     fails NotANumber {
   from rows
 
-  for row in rows { @offer(row) }
+  if not @keeps_order() {
+    for row in rows { _ = @offer(row) }
+    return
+  }
+
+  // The outcomes only get farther on each side of where they cross the target. So walk out from
+  // there both ways, past any rows that have no outcome or aren't in stock.
+  found = crossing.find(rows.size, @goal.target, at => @outcome(rows[at].value)) else return
+  for row in rows[found.at..found.end] {
+    if @offer(row) is :too_far { break }
+  }
+
+  for row in reverse rows[found.start..found.at] {
+    if @offer(row) is :too_far { break }
+  }
+}
+
+fn Search.keeps_order(self) -> Bool {
+  @goal.is_monotonic and @steps.all(step => @kit.operations[step.operation].is_monotonic)
 }
 
 // Completes the steps with a row, and keeps that if it's the best so far and is in stock.
-fn Search.offer<T: Owned + Copy + Ordered, D: Owned + Copy + Ordered>(edit self, row: Row<T>)
-    fails NotANumber {
+fn Search.offer<T: Owned + Copy + Ordered, D: Owned + Copy + Ordered>(
+  edit self,
+  row: Row<T>,
+) -> Verdict fails NotANumber {
   from row
 
-  value = @outcome(row.value) else return
+  value = @outcome(row.value) else return :unbuildable
   distance = @goal.measure(value)
-  if @to_beat is some(bar) and distance >= bar { return }
+  if @to_beat is some(bar) and distance >= bar { return :too_far }
 
   @choices.push(row.ways)
-  if @pick_ways() {
-    @to_beat = distance
-    @best = @picked_expression()
-  }
-
+  is_in_stock = @pick_ways()
   _ = @choices.pop()
+  if not is_in_stock { return :unbuildable }
+
+  @to_beat = distance
+  @best = @picked_expression()
+  :kept
 }
 
 // What the steps make of an innermost value.
