@@ -1,0 +1,70 @@
+// Times the search on stocks of a real size. Give it a word to run only the cases that contain it.
+
+import spareparts { Goal, Kit, Operation, Part }
+
+const e24 = [
+  10, 11, 12, 13, 15, 16, 18, 20, 22, 24, 27, 30, 33, 36, 39, 43, 47, 51, 56, 62, 68, 75, 82, 91,
+]
+
+fn add(a: F64, b: F64) -> F64? { a + b }
+fn subtract(a: F64, b: F64) -> F64? { a - b }
+fn multiply(a: F64, b: F64) -> F64? { a * b }
+
+fn divide(a: F64, b: F64) -> F64? {
+  if b > 0.0 { a / b } else { none }
+}
+
+fn parallel(a: F64, b: F64) -> F64? { 1.0 / (1.0 / a + 1.0 / b) }
+fn gap(value: F64, target: F64) -> F64 { (value - target).abs() }
+
+fn operation(take symbol: Text, take apply: fn(F64, F64) -> F64?) -> Operation<F64> {
+  is_commutative = symbol != "-" and symbol != "/"
+  Operation { symbol, apply, is_commutative, is_monotonic: true }
+}
+
+fn kit_of(values: [Int], quantity: Size, operations: [Operation<F64>]) -> Kit<F64> {
+  Kit { stock: values.map(value => Part { value: F64(value), quantity }), operations }
+}
+
+fn time(name: Str, kit: Kit<F64>, target: F64, max_parts: Size, is_monotonic: Bool = true) {
+  title = "{name}, {max_parts} parts"
+  if not Env.args().all(word => title.contains("{word}")) { return }
+
+  start = Clock.monotonic()
+  recipes = spareparts.closest(kit, Goal { target, distance: gap, is_monotonic }, max_parts)
+  best = recipes.last() else panic("the stock isn't empty")
+  elapsed = (Clock.monotonic() - start).ms()
+  Console.print("{title}: {elapsed} ms, {best.value} = {kit.format(best.expression)}")
+}
+
+// None of the targets can be hit exactly, so no search ends early.
+fn main() {
+  ohms = [1, 10, 100, 1000, 10_000, 100_000].flat_map(decade => e24.map(value => value * decade))
+  wiring = [operation("+", add), operation("||", parallel)]
+  time("144 resistors x 10, no promises", kit_of(ohms, 10, wiring), 3141.59265358979, 4, false)
+  for max_parts in 4..=6 {
+    time("144 resistors x 10", kit_of(ohms, 10, wiring), 3141.59265358979, max_parts)
+  }
+
+  time("10 resistors x 1", kit_of(ohms[40..50], 1, wiring), 314.159265358979, 8)
+
+  // A metric set of gauge blocks, in microns.
+  blocks = List.filled_by(9, i => 1001 + i)
+    + List.filled_by(49, i => 1010 + 10 * i)
+    + List.filled_by(19, i => 500 + 500 * i)
+    + List.filled_by(10, i => 10_000 + 10_000 * i)
+
+  stacking = [operation("+", add)]
+  time("87 gauge blocks x 1", kit_of(blocks, 1, stacking), 238_763.4, 6)
+  time("16 shims x 1", kit_of(List.filled_by(16, i => i + 1), 1, stacking), 110.4, 10)
+  time("8 spacers x 3", kit_of([10, 15, 25, 40, 80, 125, 200, 318], 3, stacking), 2001.4, 12)
+  time("5 spacers x 100", kit_of([10, 25, 80, 125, 318], 100, stacking), 30_001.4, 100)
+
+  arithmetic = [
+    operation("+", add),
+    operation("-", subtract),
+    operation("*", multiply),
+    operation("/", divide),
+  ]
+  time("6 tiles x 1", kit_of([25, 50, 75, 100, 3, 6], 1, arithmetic), 314.159265358979, 6)
+}
