@@ -31,12 +31,15 @@ pub fn closest<T: Owned + Copy + Ordered, D: Owned + Copy + Ordered>(
   if kits.is_nan(goal.target) { fail :target }
   if kit.stock.find_where(part => kits.is_nan(part.value)) is some(at) { fail :part(at) }
 
+  longest = kit.usable_pieces(max_parts)
+  if longest == 0 { return [] }
+
   // A table that's one part short of a recipe costs more to build than a binary search would save.
   can_bisect = goal.is_monotonic and kit.operations.all(operation => operation.is_monotonic)
   shortfall = if can_bisect { 2 } else { 1 }
 
-  var tables = building.Tables<T>.new(kit), has_room = true, recipes = List<Recipe<T, D>>()
-  for size in 1..=kit.usable_pieces(max_parts) {
+  var tables = building.Tables<T>.new(kit, longest), has_room = true, recipes = List<Recipe<T, D>>()
+  for size in 1..=longest {
     if tables.largest() < size / 2 { _ = tables.grow(kit, max_groups: none) }
     if has_room and tables.largest() < size - shortfall {
       has_room = tables.grow(kit, extra_table_size)
@@ -46,6 +49,8 @@ pub fn closest<T: Owned + Copy + Ordered, D: Owned + Copy + Ordered>(
     expression = search.best_of_size(kit, goal, tables, size, to_beat) else continue
     recipe = checked.recipe_for(kit, goal, expression) else panic("what's found can be built")
     is_unbeatable = goal.is_unbeatable(recipe.distance)
+
+    // allow(slow-guard): it looks at one recipe for each number of parts.
     checked.append(edit recipes, recipe)
     if is_unbeatable { break }
   }

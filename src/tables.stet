@@ -3,6 +3,7 @@
 import ./drawer { Drawer }
 import ./groups { GroupId, Groups, Origin }
 import ./kit { Kit }
+import ./redundancy { is_redundant }
 
 // Equal results share a row. It may need several ways to make its value, since the rest of a
 // recipe can use up the parts of one.
@@ -11,6 +12,8 @@ pub data Row<T: Owned> { value: T, ways: List<GroupId> }
 pub type Tables<T: Owned> {
   pub readonly groups: Groups,
   quantities: List<Int>,
+  // The tables leave out ways that only a longer recipe than this could need.
+  max_parts: Size,
   // by_size[0] is the table for one part.
   by_size: List<List<Row<T>>>,
 }
@@ -22,8 +25,10 @@ type Candidate<T: Owned> { value: T, origin: Origin }
 const default_batch_size = 1 << 16
 
 // Starts with the table of single parts.
-pub fn Tables.new<T: Owned + Copy + Ordered>(kit: Kit<T>) -> Tables<T> {
-  var tables = Tables<T> { groups: Groups(), quantities: kit.quantities(), by_size: [] }
+pub fn Tables.new<T: Owned + Copy + Ordered>(kit: Kit<T>, max_parts: Size) -> Tables<T> {
+  require max_parts >= 1
+
+  var tables = Tables<T> { groups: Groups(), quantities: kit.quantities(), max_parts, by_size: [] }
   var batch = List<Candidate<T>>(), rows = List<Row<T>>()
   for position, part in kit.stock {
     if part.quantity > 0 {
@@ -39,7 +44,8 @@ pub fn Tables.new<T: Owned + Copy + Ordered>(kit: Kit<T>) -> Tables<T> {
 // The most parts that there's a table for.
 pub fn Tables.largest(self) -> Int { @by_size.size }
 
-// Returns the values that `size` parts can make, in ascending order.
+// Returns the values that `size` parts can make, in ascending order, apart from some that fewer
+// parts can always make instead.
 pub fn Tables.rows(self, size: Int) -> [Row<T>] { @by_size[size - 1] }
 
 // Adds the table for one more part, by joining every two smaller groups that the stock allows.
@@ -112,25 +118,41 @@ fn Tables.merge<T: Owned + Copy + Ordered>(
 ) {
   batch.sort_with((a, b) => a.value < b.value)
   known = rows.size
+  var rivals = List<GroupId>()
   for equals in batch.chunks_by(candidate => candidate.value) {
     value = equals[0].value
-    at = find_row(rows[..known], value) else {
-      rows.push(Row { value, ways: [] })
-      rows.size - 1
+    found = find_row(rows[..known], value)
+
+    // Ways with fewer parts are rivals too, since a longer recipe for a value is never listed.
+    rivals.clear()
+    for smaller in @by_size {
+      if find_row(smaller, value) is some(at) { rivals.extend(smaller[at].ways) }
     }
 
-    for candidate in equals {
-      way = @groups.add(candidate.origin)
-      if rows[at].ways.any(rival => @groups.pieces(rival) == @groups.pieces(way)) {
-        @groups.truncate(@groups.count() - 1)
-      } else {
-        rows[at].ways.push(way)
-      }
+    if found is some(at) { rivals.extend(rows[at].ways) }
+    earlier = rivals.size
+    for candidate in equals { @add_if_needed(candidate.origin, edit rivals) }
+
+    if found is some(at) {
+      rows[at].ways.extend(rivals[earlier..])
+    } else if rivals.size > earlier {
+      rows.push(Row { value, ways: rivals[earlier..] })
     }
   }
 
   rows.sort_with((a, b) => a.value < b.value)
   batch.clear()
+}
+
+// Adds a group to the ways of making one value, unless they can always stand in for it.
+fn Tables.add_if_needed(edit self, origin: Origin, edit ways: List<GroupId>) {
+  way = @groups.add(origin)
+  spare = @max_parts - @groups.pieces(way).size
+  if is_redundant(@groups, @quantities, way, ways, spare) {
+    @groups.truncate(@groups.count() - 1)
+  } else {
+    ways.push(way)
+  }
 }
 
 fn find_row<T: Owned + Ordered>(rows: [Row<T>], value: T) -> Int? {

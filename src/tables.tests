@@ -2,7 +2,7 @@ import ./samples { kit_of, minus, plus, times }
 
 // Each value in a table, with its ways written out.
 fn listing(kit: Kit<Int>, size: Int, batch_size: Int = default_batch_size) -> List<Text> {
-  var tables = Tables<Int>.new(kit)
+  var tables = Tables<Int>.new(kit, max_parts: 6)
   while tables.largest() < size { expect tables.grow(kit, none, batch_size) }
   tables.rows(size).map(row => {
     ways = row.ways.map(way => kit.format(tables.groups.expression(way)))
@@ -35,9 +35,14 @@ test "equal results from different pieces share a row, even across batches" {
 
 test "a table that's over the limit leaves nothing behind" {
   kit = kit_of([(10, 1), (20, 1), (40, 1)], [plus()])
-  var tables = Tables<Int>.new(kit)
+  var tables = Tables<Int>.new(kit, max_parts: 6)
   expect not tables.grow(kit, 2)
   expect tables.largest() == 1 and tables.groups.count() == 3
   expect tables.grow(kit, 3)
   expect tables.rows(2).map(row => row.value) == [30, 50, 60]
+}
+
+test "with plenty in stock, a value is made in one way, from the fewest parts" {
+  kit = kit_of([(1, 9), (2, 9), (3, 9)], [plus()])
+  expect listing(kit, 2) == ["4 = 1 + 3", "5 = 2 + 3", "6 = 3 + 3"]
 }
