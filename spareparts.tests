@@ -60,3 +60,8 @@ test "an exact hit ends the search, however much is allowed" {
   kit = kit_of([(3, most), (5, most)], [plus(), times()])
   expect answers(kit, 15, most) == ["5 = 5", "15 = 3 * 5"]
 }
+
+test "an associative operation makes long stacks affordable" {
+  recipes = closest(kit_of([(2, 50), (6, 50), (14, 30)], [plus()]), near(481), 50)
+  expect recipes.size == 40 and recipes[39].value == 480
+}

@@ -54,7 +54,8 @@ fn main() {
     + List.filled_by(19, i => 500 + 500 * i)
     + List.filled_by(10, i => 10_000 + 10_000 * i)
 
-  stacking = [operation("+", add)]
+  // Sums of whole numbers aren't rounded, so these are associative.
+  stacking = [Operation { ..operation("+", add), is_associative: true }]
   time("87 gauge blocks x 1", kit_of(blocks, 1, stacking), 238_763.4, 6)
   time("16 shims x 1", kit_of(List.filled_by(16, i => i + 1), 1, stacking), 110.4, 10)
   time("8 spacers x 3", kit_of([10, 15, 25, 40, 80, 125, 200, 318], 3, stacking), 2001.4, 12)

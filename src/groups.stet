@@ -39,6 +39,11 @@ pub fn Groups.pieces(self, id: GroupId) -> [Size] {
   @all_pieces[@groups[id].start..@groups[id].end]
 }
 
+// True if its outermost join uses this operation.
+pub fn Groups.is_joined_by(self, id: GroupId, operation: Size) -> Bool {
+  @groups[id].origin is :join(outermost, _, _) and outermost == operation
+}
+
 pub fn Groups.expression(self, id: GroupId) -> Expression {
   match @groups[id].origin {
     :part(position) => :part(position)

@@ -11,6 +11,8 @@ pub data Operation<T: Owned> {
   apply: fn(T, T) -> T?,
   // Promises that swapping the two values never changes the result.
   is_commutative: Bool = false,
+  // Promises that (a op b) op c is always the same as a op (b op c), even in having no result.
+  is_associative: Bool = false,
   // Promises that, with either value held still, the results move in only one direction as the
   // other grows. They may rise or fall, stay level, and have gaps where there's no result.
   is_monotonic: Bool = false,

@@ -3,16 +3,22 @@
 import ./goal { Goal }
 import ./kit { Kit, Operation, Part }
 
-fn add(a: Int, b: Int) -> Int? { a.checked_add(b) }
-fn subtract(a: Int, b: Int) -> Int? { a.checked_sub(b) }
-fn multiply(a: Int, b: Int) -> Int? { a.checked_mul(b) }
+fn add(a: Int, b: Int) -> Int? { a + b }
+fn subtract(a: Int, b: Int) -> Int? { a - b }
+fn multiply(a: Int, b: Int) -> Int? { a * b }
 
 fn divide(a: Int, b: Int) -> Int? {
   if b > 0 and a % b == 0 { a / b } else { none }
 }
 
 pub fn plus() -> Operation<Int> {
-  Operation { symbol: "+", apply: add, is_commutative: true, is_monotonic: true }
+  Operation {
+    symbol: "+",
+    apply: add,
+    is_commutative: true,
+    is_associative: true,
+    is_monotonic: true,
+  }
 }
 
 pub fn minus() -> Operation<Int> {
@@ -20,7 +26,13 @@ pub fn minus() -> Operation<Int> {
 }
 
 pub fn times() -> Operation<Int> {
-  Operation { symbol: "*", apply: multiply, is_commutative: true, is_monotonic: true }
+  Operation {
+    symbol: "*",
+    apply: multiply,
+    is_commutative: true,
+    is_associative: true,
+    is_monotonic: true,
+  }
 }
 
 // Exact division by a positive number, which is monotonic with many gaps.

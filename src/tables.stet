@@ -89,11 +89,20 @@ fn Tables.propose<T: Owned + Copy + Ordered>(
   edit batch: List<Candidate<T>>,
 ) {
   for way in row.ways {
+    // (a + b) + c was already made as a + (b + c), when it was the turn of the smaller a.
+    worth_trying = List
+      .filled_by(kit.operations.size, index => index)
+      .filter(
+        index => not (kit.operations[index].is_associative and @groups.is_joined_by(way, index))
+      )
+    if worth_trying.is_empty() { continue }
+
     if not drawer.remove(@groups.pieces(way)) { panic("every group in a table is in stock") }
     for partner in partners {
       for other in partner.ways {
         if not drawer.has(@groups.pieces(other)) { continue }
-        for index, operation in kit.operations {
+        for index in worth_trying {
+          operation = kit.operations[index]
           if operation.join(row.value, partner.value) is some(value) {
             batch.push(Candidate { value, origin: :join(index, way, other) })
           }

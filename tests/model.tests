@@ -79,6 +79,13 @@ fn cut(a: Int, b: Int) -> Int? {
 }
 
 fn apart(a: Int, b: Int) -> Int? { (a - b).abs() }
+
+// Reads each number as a linear map modulo 7. Composing those is associative but not commutative.
+fn compose(a: Int, b: Int) -> Int? {
+  (scale, shift) = (a.floor_div(7), a.floor_mod(7))
+  (scale * b.floor_div(7)).floor_mod(7) * 7 + (scale * b + shift).floor_mod(7)
+}
+
 fn scramble(a: Int, b: Int) -> Int? { (a * 7 + b * b).floor_mod(101) }
 
 // There's one of each kind: rising, falling, level, with gaps, and with no order at all.
@@ -91,6 +98,7 @@ fn all_operations() -> List<Operation<Int>> {
     Operation { symbol: "mean", apply: mean, is_commutative: true, is_monotonic: true },
     Operation { symbol: "cut", apply: cut, is_monotonic: true },
     Operation { symbol: "apart", apply: apart, is_commutative: true },
+    Operation { symbol: "compose", apply: compose, is_associative: true },
     Operation { symbol: "scramble", apply: scramble },
   ]
 }
