@@ -45,6 +45,8 @@ pub fn closest<T: Owned + Copy + Ordered, D: Owned + Copy + Ordered>(
       has_room = tables.grow(kit, extra_table_size)
     }
 
+    if tables.is_complete() { break }
+
     to_beat = recipes.last()?.distance
     expression = search.best_of_size(kit, goal, tables, size, to_beat) else continue
     recipe = checked.recipe_for(kit, goal, expression) else panic("what's found can be built")

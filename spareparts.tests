@@ -65,3 +65,9 @@ test "an associative operation makes long stacks affordable" {
   recipes = closest(kit_of([(2, 50), (6, 50), (14, 30)], [plus()]), near(481), 50)
   expect recipes.size == 40 and recipes[39].value == 480
 }
+
+test "the search ends when nothing new can be made, however much is allowed" {
+  most = 1 << 56
+  expect answers(kit_of([(3, most)], []), 15, most) == ["3 = 3"]
+  expect answers(kit_of([(-1, most)], [times()]), 15, most) == ["-1 = -1", "1 = -1 * -1"]
+}

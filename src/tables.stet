@@ -48,6 +48,9 @@ pub fn Tables.largest(self) -> Int { @by_size.size }
 // parts can always make instead.
 pub fn Tables.rows(self, size: Int) -> [Row<T>] { @by_size[size - 1] }
 
+// True if every larger table would be empty, as nothing is left to be a group's larger half.
+pub fn Tables.is_complete(self) -> Bool { @by_size[@largest() / 2..].all(rows => rows.is_empty()) }
+
 // Adds the table for one more part, by joining every two smaller groups that the stock allows.
 // Gives up and returns false if that would take more than `max_groups` groups.
 pub fn Tables.grow<T: Owned + Copy + Ordered>(
