@@ -71,3 +71,11 @@ test "the search ends when nothing new can be made, however much is allowed" {
   expect answers(kit_of([(3, most)], []), 15, most) == ["3 = 3"]
   expect answers(kit_of([(-1, most)], [times()]), 15, most) == ["-1 = -1", "1 = -1 * -1"]
 }
+
+fn difference(a: F64, b: F64) -> F64? { a - b }
+
+test "a distance that's NaN only matters if the stock can make that value" {
+  subtraction = Operation<F64> { symbol: "-", apply: difference, is_monotonic: each(false, true) }
+  expect closest(kit_of([(3.0, 1), (4.0, 1)], [subtraction]), about(0.0), 2).size == 1
+  expect closest(kit_of([(3.0, 2), (4.0, 1)], [subtraction]), about(0.0), 2) fails :distance
+}

@@ -117,13 +117,15 @@ fn Search.offer<T: Owned + Copy + Ordered, D: Owned + Copy + Ordered>(
   from row
 
   value = @outcome(row.value) else return :unbuildable
-  distance = @goal.measure(value)
+  distance = @goal.measure(value) catch problem {
+    // A value that the stock can't make is no reason to fail.
+    if @pick_ways_with(row) { fail problem }
+    return :unbuildable
+  }
+
   if @to_beat is some(bar) and distance >= bar { return :too_far }
 
-  @choices.push(row.ways)
-  is_in_stock = @pick_ways()
-  _ = @choices.pop()
-  if not is_in_stock { return :unbuildable }
+  if not @pick_ways_with(row) { return :unbuildable }
 
   @to_beat = distance
   @best = @picked_expression()
@@ -162,6 +164,16 @@ fn Search.pick_ways(edit self, done: Size = 0) -> Bool {
   }
 
   false
+}
+
+// The same, with `row` as the innermost value.
+fn Search.pick_ways_with(edit self, row: Row<T>) -> Bool {
+  from row
+
+  @choices.push(row.ways)
+  is_found = @pick_ways()
+  _ = @choices.pop()
+  is_found
 }
 
 fn Search.picked_expression(self) -> Expression {
