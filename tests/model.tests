@@ -154,3 +154,26 @@ test "long recipes from a few kinds of part match the model" (seed: u64) {
   kit = random_kit(edit rng, kinds: 3, max_quantity: 4, operation_count: operation_count)
   expect_agreement(kit, random_goal(edit rng), 10 - 2 * operation_count)
 }
+
+fn random_expression(edit rng: random.Rng, pieces: [Int], operation_count: Int) -> Expression {
+  if pieces.size == 1 { return :part(pieces[0]) }
+
+  split = 1 + rng.below(pieces.size - 1)
+  left = random_expression(edit rng, pieces[..split], operation_count)
+  right = random_expression(edit rng, pieces[split..], operation_count)
+  :join(rng.below(operation_count), left, right)
+}
+
+// A random target is often met by a short recipe, but these tend to need the whole stock.
+test "a target that's made from all of the stock is hit exactly" (seed: u64) {
+  var rng = random.new(seed), pieces = List<Int>()
+  kit = random_kit(edit rng, kinds: 4, max_quantity: 2, operation_count: 2)
+  for position, part in kit.stock { pieces.grow_by(part.quantity, position) }
+  if pieces.is_empty() { return }
+
+  rng.shuffle(edit pieces)
+  var rest = copy kit
+  target = build(edit rest, random_expression(edit rng, pieces, 2)) else return
+  recipes = spareparts.closest(kit, near(target), pieces.size, each(0, 1_000_000))
+  expect recipes.last()?.value == target
+}
