@@ -28,6 +28,30 @@ pub fn closest<T: Owned + Copy + Ordered, D: Owned + Copy + Ordered>(
   max_parts: Size,
   extra_table_size: Size = 250_000,
 ) -> List<Recipe<T, D>> fails NotANumber {
+  // No recipe uses more of a part than is in stock.
+  claim if succeeds {
+    every recipe in result { checked.is_in_stock(kit, recipe.expression) }
+  }
+
+  // What's reported about a recipe is true of its expression.
+  claim if succeeds {
+    every recipe in result {
+      identical(kit.evaluate(recipe.expression), some(recipe.value))
+        and identical(recipe.distance, goal.distance(recipe.value, goal.target))
+        and recipe.part_count == recipe.expression.leaves().size
+    }
+  }
+
+  // Each recipe has more parts than every one before it, and is strictly closer.
+  claim if succeeds {
+    every later in 0..result.size {
+      every earlier in 0..later {
+        result[earlier].part_count < result[later].part_count
+          and result[later].distance < result[earlier].distance
+      }
+    }
+  }
+
   if kits.is_nan(goal.target) { fail :target }
   if kit.stock.find_where(part => kits.is_nan(part.value)) is some(at) { fail :part(at) }
 

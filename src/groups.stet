@@ -47,6 +47,7 @@ pub fn Groups.is_joined_by(self, id: GroupId, operation: Size) -> Bool {
 pub fn Groups.expression(self, id: GroupId) -> Expression {
   match @groups[id].origin {
     :part(position) => :part(position)
+    // allow(may-not-terminate): a group's halves were added before it.
     :join(operation, left, right) => :join(operation, @expression(left), @expression(right))
   }
 }

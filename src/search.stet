@@ -58,6 +58,8 @@ fn Search.fill<T: Owned + Copy + Ordered, D: Owned + Copy + Ordered>(edit self, 
   for smaller in 1..=size / 2 {
     for row in tables.rows(smaller) {
       @choices.push(row.ways)
+
+      // allow(may-not-terminate): each step leaves fewer parts to place.
       if @pick_ways() { @join_to(row.value, smaller, size - smaller) }
       _ = @choices.pop()
     }
@@ -158,6 +160,8 @@ fn Search.pick_ways(edit self, done: Size = 0) -> Bool {
 
     @picked.truncate(done)
     @picked.push(way)
+
+    // allow(may-not-terminate): it goes one level down for each of the choices.
     is_found = @pick_ways(done + 1)
     @drawer.put_back(pieces)
     if is_found { return true }
