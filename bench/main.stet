@@ -42,10 +42,11 @@ fn main() {
   ohms = [1, 10, 100, 1000, 10_000, 100_000].flat_map(decade => e24.map(value => value * decade))
   wiring = [operation("+", add), operation("||", parallel)]
   time("144 resistors x 10, no promises", kit_of(ohms, 10, wiring), 3141.59265358979, 4, false)
-  for max_parts in 4..=6 {
+  for max_parts in 4..=5 {
     time("144 resistors x 10", kit_of(ohms, 10, wiring), 3141.59265358979, max_parts)
   }
 
+  time("72 resistors x 10", kit_of(ohms[24..96], 10, wiring), 3141.59265358979, 6)
   time("10 resistors x 1", kit_of(ohms[40..50], 1, wiring), 314.159265358979, 8)
 
   // A metric set of gauge blocks, in microns.
