@@ -79,3 +79,22 @@ test "a distance that's NaN only matters if the stock can make that value" {
   expect closest(kit_of([(3.0, 1), (4.0, 1)], [subtraction]), about(0.0), 2).size == 1
   expect closest(kit_of([(3.0, 2), (4.0, 1)], [subtraction]), about(0.0), 2) fails :distance
 }
+
+// The search also tries joins that the stock can't cover, and here 2003 to the sixth overflows.
+fn product(a: Int, b: Int) -> Int? { a.checked_mul(b) }
+
+test "a recipe of two equal halves is found, whatever the tables hold" {
+  checked_times = Operation<Int> { symbol: "*", apply: product, is_monotonic: true }
+  kit = kit_of([(1009, 3), (2003, 3)], [plus(), checked_times])
+  recipes = closest(kit, near(3027 * 6009), 6, extra_table_size: each(0, 1_000_000))
+  expect recipes.last()?.value == 3027 * 6009
+}
+
+fn pair_up(a: Int, b: Int) -> Int? {
+  if a == b { a + b } else { none }
+}
+
+test "the search goes on past numbers of parts that make nothing" {
+  kit = kit_of([(1, 20)], [Operation<Int> { symbol: "&", apply: pair_up }])
+  expect closest(kit, near(99), 20).map(recipe => recipe.part_count) == [1, 2, 4, 8, 16]
+}

@@ -7,7 +7,9 @@ pub data Part<T: Owned> { value: T, quantity: Size }
 // A way of joining two values.
 pub data Operation<T: Owned> {
   symbol: Text,
-  // Returns none if the two can't be joined this way, as in a division by zero.
+  // Returns none if the two can't be joined this way, as in a division by zero or an overflow.
+  // It may be tried on values that the stock can't supply together, since checking the stock before
+  // each try makes a search several times slower.
   apply: fn(T, T) -> T?,
   // Promises that swapping the two values never changes the result.
   is_commutative: Bool = false,
