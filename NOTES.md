@@ -3,7 +3,8 @@
 ## Open questions
 - SPEC.md says nothing about how the operations or the distance behave, but the tables can only be
   joined quickly if they keep order. So the search assumes nothing unless the caller promises it
-  (`is_commutative`, `is_monotonic`), and it believes those promises. Is that trade acceptable?
+  (`is_commutative`, `is_associative`, `is_monotonic`), and it believes those promises.
+  Is that trade acceptable?
 - SPEC.md doesn't say how many parts a recipe may have. The work grows exponentially with that
   number, so the caller has to give one.
 
@@ -13,3 +14,12 @@
 3. A recipe with more parts is listed only if it comes strictly closer than every shorter one listed.
 4. Nothing that I could build, within my limit on parts, is closer than what's listed for that many
    parts or fewer, as long as my promises about the operations and the distance are true.
+
+## Other rules
+- Two entries in the stock with equal values are separate parts, each with its own quantity.
+- Values that compare equal, such as 0.0 and -0.0, are merged, so the operations and the distance
+  have to treat them alike for rule 4 to hold.
+- A join that gives NaN counts as having no result. Infinity is an ordinary value.
+- If recipes of one length tie, just one is listed. The same input always gives the same one.
+- With nothing in stock, or a limit of 0 parts, the list is empty.
+- Evaluating or formatting an expression whose positions aren't in the kit is a panic.

@@ -1,4 +1,109 @@
 # spareparts
 
-Combines a limited stock of values with your operations to land as near a target as possible, and
-returns the recipe as an expression.
+The exact resistor, gear ratio or spacer that you need is rarely in the drawer. Give this Stet
+package your stock, your ways of joining two values and your measure of distance. It returns the
+closest recipe for each number of parts, as an expression.
+
+## Start here
+Add it to your project, where DIR is this folder:
+
+    stet add DIR local/spareparts
+
+This makes 1,234 ohms:
+
+```stet
+import local/spareparts { Goal, Kit, Operation, Part }
+
+fn series(a: F64, b: F64) -> F64? { a + b }
+
+// Unlike a * b / (a + b), this form stays monotonic when it's rounded.
+fn parallel(a: F64, b: F64) -> F64? { 1.0 / (1.0 / a + 1.0 / b) }
+
+// It's rounded so that a float's last digit doesn't count as coming closer.
+fn error_ppm(ohms: F64, target: F64) -> F64 { ((ohms / target - 1.0).abs() * 1e6).round() }
+
+fn main() {
+  kit = Kit<F64> {
+    stock: [
+      Part { value: 100.0, quantity: 2 },
+      Part { value: 470.0, quantity: 3 },
+      Part { value: 1000.0, quantity: 1 },
+      Part { value: 2200.0, quantity: 2 },
+    ],
+    operations: [
+      Operation { symbol: "+", apply: series, is_commutative: true, is_monotonic: true },
+      Operation { symbol: "||", apply: parallel, is_commutative: true, is_monotonic: true },
+    ],
+  }
+
+  goal = Goal<F64, F64> { target: 1234.0, distance: error_ppm, is_monotonic: true }
+  for recipe in spareparts.closest(kit, goal, max_parts: 6) {
+    Console.print("{recipe.value.to_fixed(2)} = {kit.format(recipe.expression)}")
+  }
+}
+```
+```text
+1000.00 = 1000
+1100.00 = 100 + 1000
+1235.00 = 1000 + (470 || 470)
+1233.99 = 2200 || (470 + (2200 + (470 || (100 + 100))))
+```
+Four and five parts get no closer than three, so they aren't listed. demo/ has this program, and one
+that picks a lathe's gears, with values of its own type.
+
+## The calls
+| Call | What it returns |
+|-|-|
+| `closest(kit, goal, max_parts)` | The recipes, shortest first, so the last is the closest. Each has an `expression`, a `part_count`, a `value` and a `distance`. It fails with `NotANumber` if a part, the target or a distance that it meets is NaN. |
+| `kit.format(expression)` | The expression as text. |
+| `kit.format_with(expression, name)` | The same, with your own name for each position in the stock. |
+| `kit.evaluate(expression)` | Its value, or none if one of its joins has no result. |
+
+An expression is `:part(position)` or `:join(operation, left, right)`, whose numbers are positions in
+the kit's two lists. Values and distances can be of any types that have `<`.
+
+An operation returns none for a pair that it can't join. It may be tried on values that the stock
+can't supply together, so use `checked_mul` and the like where an integer could overflow.
+
+## Promises, and speed
+By default the search assumes nothing about your functions. Each promise makes it faster. A false
+one can make it miss the closest recipe, though what it lists still keeps the three rules below.
+
+| Promise | What you vouch for |
+|-|-|
+| An operation's `is_commutative` | `a op b` is the same as `b op a`. |
+| An operation's `is_associative` | `(a op b) op c` is the same as `a op (b op c)`. It helps long stacks of spacers. Rounding makes it false of most floats, so use whole numbers. |
+| An operation's `is_monotonic` | With either value held still, the results only rise or only fall as the other grows. That's true of `+`, `-` and `*`, and of `/` by a positive number, but not of `(a - b).abs()`. |
+| The goal's `is_monotonic` | The distance never shrinks as a value moves away from the target. The search then stops at an exact hit. |
+
+The last two matter most, since together they let it use binary search. The work still grows
+exponentially with `max_parts`, so start at 4 and go up by one. These times are from
+bench/main.stet, on one core, with targets that can't be hit exactly. None took over 130 MB.
+
+| Stock | Operations | `max_parts` | Time |
+|-|-|-:|-:|
+| 144 resistors, 10 of each, with a goal that isn't monotonic | series, parallel | 4 | 9 s |
+| 144 resistors, 10 of each | series, parallel | 4 | 0.02 s |
+| 144 resistors, 10 of each | series, parallel | 5 | 4 s |
+| 72 resistors, 10 of each | series, parallel | 6 | 19 s |
+| 10 resistors, one of each | series, parallel | 8 | 0.3 s |
+| 87 gauge blocks, one of each | stacking | 6 | 2 s |
+| 5 spacers, 100 of each | stacking | 100 | 0.5 s |
+
+It keeps tables of what up to half of `max_parts` can make, however large they get. It adds tables
+for more parts while each stays within `extra_table_size`, an optional last argument of `closest`
+that's 250,000 entries by default.
+
+## What's proved, checked and tested
+Three rules are checked on every call:
+- No recipe uses more of a part than is in stock.
+- Evaluating a recipe gives exactly its reported value. That value, its distance and its number of
+  parts are worked out afresh from the expression.
+- A recipe with more parts is listed only if it's strictly closer than every shorter one listed.
+
+It's proved that `closest` never returns a list that breaks one of them, so a bug in the search
+would panic instead. The proofs are checked for the types and functions in demo/ and bench/.
+
+These are only tested: that the search finds the closest recipes and leaves none out, that it ends
+without a panic, and that `evaluate` and `format` read an expression rightly. The search is compared
+with a model that tries every expression, on random stocks, operations and goals.
