@@ -86,7 +86,7 @@ fn compose(a: Int, b: Int) -> Int? {
   (scale * b.floor_div(7)).floor_mod(7) * 7 + (scale * b + shift).floor_mod(7)
 }
 
-fn scramble(a: Int, b: Int) -> Int? { (a * 7 + b * b).floor_mod(101) }
+fn scramble(a: Int, b: Int) -> Int? { (a * 7 + b.floor_mod(101).pow(2)).floor_mod(101) }
 
 // There's one of each kind: rising, falling, level, with gaps, and with no order at all.
 fn all_operations() -> List<Operation<Int>> {
@@ -165,7 +165,7 @@ fn random_expression(edit rng: random.Rng, pieces: [Int], operation_count: Int) 
 }
 
 // A random target is often met by a short recipe, but these tend to need the whole stock.
-test "a target that's made from all of the stock is hit exactly" (seed: u64) {
+fn expect_planted_target_is_hit(seed: u64) {
   var rng = random.new(seed), pieces = List<Int>()
   kit = random_kit(edit rng, kinds: 4, max_quantity: 2, operation_count: 2)
   for position, part in kit.stock { pieces.grow_by(part.quantity, position) }
@@ -176,4 +176,12 @@ test "a target that's made from all of the stock is hit exactly" (seed: u64) {
   target = build(edit rest, random_expression(edit rng, pieces, 2)) else return
   recipes = spareparts.closest(kit, near(target), pieces.size, each(0, 1_000_000))
   expect recipes.last()?.value == target
+}
+
+test "a target that's made from all of the stock is hit exactly" (seed: u64) {
+  expect_planted_target_is_hit(seed)
+}
+
+test "a planted target is hit among products that are too large to square" {
+  expect_planted_target_is_hit(14196808708683098480)
 }
