@@ -72,8 +72,7 @@ pub fn closest<T: Owned + Copy + Ordered, D: Owned + Copy + Ordered>(
     if tables.is_complete() { break }
 
     to_beat = recipes.last()?.distance
-    expression = search.best_of_size(kit, goal, tables, size, to_beat) else continue
-    recipe = checked.recipe_for(kit, goal, expression) else panic("what's found can be built")
+    recipe = search.best_of_size(kit, goal, tables, size, to_beat) else continue
     is_unbeatable = goal.is_unbeatable(recipe.distance)
 
     // allow(slow-guard): it looks at one recipe for each number of parts.

@@ -98,3 +98,34 @@ test "the search goes on past numbers of parts that make nothing" {
   kit = kit_of([(1, 20)], [Operation<Int> { symbol: "&", apply: pair_up }])
   expect closest(kit, near(99), 20).map(recipe => recipe.part_count) == [1, 2, 4, 8, 16]
 }
+
+// 0.0 and -0.0 compare equal, so they share a row in the tables, but this tells them apart.
+fn by_signs(a: F64, b: F64, if_same: F64?, if_opposite: F64?) -> F64? {
+  if 1.0 / a == 1.0 / b { if_same } else { if_opposite }
+}
+
+fn gap(value: F64, target: F64) -> F64 { (value - target).abs() }
+
+// The tables expect the two zeros to make `if_same`, though they really make `if_opposite`.
+fn from_both_zeros(if_same: F64, if_opposite: F64?, target: F64) -> List<F64> {
+  operation = Operation<F64> { symbol: "?", apply: by_signs(_, _, if_same, if_opposite) }
+  kit = kit_of([(0.0, 1), (-0.0, 1)], [operation])
+  closest(kit, Goal { target, distance: gap }, 2).map(recipe => recipe.value)
+}
+
+test "a recipe that only seems closer, through values that compare equal, isn't listed" {
+  expect from_both_zeros(10.0, -10.0, target: 10.0) == [0.0]
+  expect from_both_zeros(10.0, 20.0, target: 10.0) == [0.0]
+}
+
+test "a recipe that only seems to have a value isn't listed" {
+  expect from_both_zeros(10.0, none, target: 10.0) == [0.0]
+}
+
+test "a recipe that's closer, though less than it seemed, is listed with its real value" {
+  expect from_both_zeros(10.0, 7.0, target: 10.0) == [0.0, 7.0]
+}
+
+test "a distance that only seems to be NaN is no reason to fail" {
+  expect from_both_zeros(F64.infinity(), 7.0, target: F64.infinity()) == [0.0]
+}

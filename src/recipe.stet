@@ -20,27 +20,40 @@ pub spec fn is_in_stock<T: Owned>(kit: Kit<T>, expression: Expression) -> Bool {
   }
 }
 
-// Returns none if the expression can't be built, for lack of stock or of a join's result.
+// It's in stock, and all that it reports is true of its expression.
+pub spec fn is_sound<T: Owned + Copy + Equal, D: Owned>(
+  kit: Kit<T>,
+  goal: Goal<T, D>,
+  recipe: Recipe<T, D>,
+) -> Bool {
+  is_in_stock(kit, recipe.expression)
+    and recipe.part_count == recipe.expression.leaves().size
+    and identical(kit.evaluate(recipe.expression), some(recipe.value))
+    and identical(recipe.distance, goal.distance(recipe.value, goal.target))
+}
+
+pub fn has_stock_for<T: Owned>(kit: Kit<T>, expression: Expression) -> Bool {
+  claim result == is_in_stock(kit, expression)
+
+  pieces = expression.pieces()
+  pieces.all(position => {
+    part = kit.stock.get(position) else return false
+    pieces.count(piece => piece == position) <= part.quantity
+  })
+}
+
+// Returns none if one of the expression's joins has no result.
 pub fn recipe_for<T: Owned + Copy + Equal, D: Owned + Equal>(
   kit: Kit<T>,
   goal: Goal<T, D>,
   expression: Expression,
 ) -> Recipe<T, D>? fails NotANumber {
-  claim if succeeds and result is some(recipe) {
-    is_in_stock(kit, recipe.expression)
-      and recipe.part_count == recipe.expression.leaves().size
-      and identical(kit.evaluate(recipe.expression), some(recipe.value))
-      and identical(recipe.distance, goal.distance(recipe.value, goal.target))
-  }
+  require has_stock_for(kit, expression)
 
-  pieces = expression.pieces()
-  for position in pieces {
-    part = try kit.stock.get(position)
-    if pieces.count(piece => piece == position) > part.quantity { return none }
-  }
+  claim if succeeds and result is some(recipe) { is_sound(kit, goal, recipe) }
 
   value = try kit.evaluate(expression)
-  Recipe { expression, part_count: pieces.size, value, distance: goal.measure(value) }
+  Recipe { expression, part_count: expression.pieces().size, value, distance: goal.measure(value) }
 }
 
 // Adds a recipe, which has to be longer and strictly closer than all of those before it.

@@ -1,7 +1,9 @@
 import ./samples { kit_of, near, over, plus }
 
+fn sample_kit() -> Kit<Int> { kit_of([(4, 2), (3, 1), (9, 0)], [plus(), over()]) }
+
 fn check(expression: Expression) -> Recipe<Int, Int>? {
-  recipe_for(kit_of([(4, 2), (3, 1), (9, 0)], [plus(), over()]), near(20), expression)
+  recipe_for(sample_kit(), near(20), expression)
 }
 
 test "a recipe may use up the stock" {
@@ -10,9 +12,9 @@ test "a recipe may use up the stock" {
 }
 
 test "an expression that needs more than the stock is refused" {
-  expect check(:join(0, :part(1), :join(0, :part(0), :part(1)))) is none
-  expect check(:part(2)) is none
-  expect check(:part(3)) is none
+  expect not has_stock_for(sample_kit(), :join(0, :part(1), :join(0, :part(0), :part(1))))
+  expect not has_stock_for(sample_kit(), :part(2))
+  expect not has_stock_for(sample_kit(), :part(3))
 }
 
 test "an expression with no value is refused" { expect check(:join(1, :part(0), :part(1))) is none }

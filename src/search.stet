@@ -1,4 +1,4 @@
-// Finds the closest expression with a given number of parts, which may be up to twice as many as
+// Finds the closest recipe with a given number of parts, which may be up to twice as many as
 // the tables hold, and one more.
 //
 // The tables were built up from the parts, and the search comes down from the target to meet them.
@@ -11,15 +11,16 @@ import ./drawer { Drawer }
 import ./expression { Expression }
 import ./goal { Goal, NotANumber }
 import ./groups { GroupId }
-import ./kit { Kit }
+import ./kit { Kit, is_nan }
+import ./recipe { Recipe, is_sound, recipe_for }
 import ./tables { Row, Tables }
 
 // A join that has one operand, and is waiting for the other.
 type Step<T: Owned> { operation: Size, operand: T, is_operand_left: Bool }
 
-type Verdict = kept | unbuildable | too_far
+type Verdict = kept | passed_over | too_far
 
-type Search<T: Owned, D: Owned> {
+type Search<T: Owned + Copy + Ordered, D: Owned + Copy + Ordered> {
   kit: read Kit<T>,
   goal: read Goal<T, D>,
   tables: read Tables<T>,
@@ -31,8 +32,9 @@ type Search<T: Owned, D: Owned> {
   // One way from each of the choices, as `pick_ways` last found them.
   picked: List<GroupId> = [],
   to_beat: D?,
-  best: Expression? = none,
+  best: Recipe<T, D>? = none,
 }
+  claim if @best is some(recipe) { is_sound(@kit, @goal, recipe) }
 
 // Returns none if nothing of this size is strictly closer than `to_beat`.
 pub fn best_of_size<T: Owned + Copy + Ordered, D: Owned + Copy + Ordered>(
@@ -41,8 +43,10 @@ pub fn best_of_size<T: Owned + Copy + Ordered, D: Owned + Copy + Ordered>(
   tables: Tables<T>,
   size: Int,
   take to_beat: D?,
-) -> Expression? fails NotANumber {
+) -> Recipe<T, D>? fails NotANumber {
   require size / 2 <= tables.largest()
+
+  claim if succeeds and result is some(recipe) { is_sound(kit, goal, recipe) }
 
   var search = Search<T, D> { kit, goal, tables, drawer: Drawer(kit.quantities()), to_beat }
   search.fill(size)
@@ -50,8 +54,7 @@ pub fn best_of_size<T: Owned + Copy + Ordered, D: Owned + Copy + Ordered>(
 }
 
 // Tries every way to complete the steps with `size` more parts.
-fn Search.fill<T: Owned + Copy + Ordered, D: Owned + Copy + Ordered>(edit self, size: Int)
-    fails NotANumber {
+fn Search.fill(edit self, size: Int) fails NotANumber {
   tables = @tables
   if size <= tables.largest() { return @fill_from(tables.rows(size)) }
 
@@ -67,12 +70,7 @@ fn Search.fill<T: Owned + Copy + Ordered, D: Owned + Copy + Ordered>(edit self, 
 }
 
 // Tries each join of `operand` with `rest` more parts.
-fn Search.join_to<T: Owned + Copy + Ordered, D: Owned + Copy + Ordered>(
-  edit self,
-  operand: T,
-  operand_size: Int,
-  rest: Int,
-) fails NotANumber {
+fn Search.join_to(edit self, operand: T, operand_size: Int, rest: Int) fails NotANumber {
   for operation in 0..@kit.operations.size {
     for is_operand_left in [true, false] {
       @steps.push(Step { operation, operand, is_operand_left })
@@ -86,8 +84,7 @@ fn Search.join_to<T: Owned + Copy + Ordered, D: Owned + Copy + Ordered>(
 }
 
 // Completes the steps from a table.
-fn Search.fill_from<T: Owned + Copy + Ordered, D: Owned + Copy + Ordered>(edit self, rows: [Row<T>])
-    fails NotANumber {
+fn Search.fill_from(edit self, rows: [Row<T>]) fails NotANumber {
   from rows
 
   if not @keeps_order() {
@@ -112,30 +109,32 @@ fn Search.keeps_order(self) -> Bool {
 }
 
 // Completes the steps with a row, and keeps that if it's the best so far and is in stock.
-fn Search.offer<T: Owned + Copy + Ordered, D: Owned + Copy + Ordered>(
-  edit self,
-  row: Row<T>,
-) -> Verdict fails NotANumber {
+fn Search.offer(edit self, row: Row<T>) -> Verdict fails NotANumber {
   from row
 
-  value = @outcome(row.value) else return :unbuildable
-  distance = @goal.measure(value) catch problem {
-    // A value that the stock can't make is no reason to fail.
-    if @pick_ways_with(row) { fail problem }
-    return :unbuildable
-  }
+  value = @outcome(row.value) else return :passed_over
+  distance = @goal.distance(value, @goal.target)
 
-  if @to_beat is some(bar) and distance >= bar { return :too_far }
+  // A NaN is left for `recipe_for` to refuse, since it only matters if the stock can make it.
+  if not (@is_closer(distance) or is_nan(distance)) { return :too_far }
+  if not @pick_ways_with(row) { return :passed_over }
 
-  if not @pick_ways_with(row) { return :unbuildable }
+  // Values that compare equal share a row, even if they behave differently, as 0.0 and -0.0 can.
+  // So the picked ways may make something other than the outcome, and it's that which counts.
+  recipe = recipe_for(@kit, @goal, @picked_expression()) else return :passed_over
+  if not @is_closer(recipe.distance) { return :passed_over }
 
-  @to_beat = distance
-  @best = @picked_expression()
+  @to_beat = recipe.distance
+  @best = recipe
   :kept
 }
 
+fn Search.is_closer(self, distance: D) -> Bool {
+  if @to_beat is some(bar) { distance < bar } else { true }
+}
+
 // What the steps make of an innermost value.
-fn Search.outcome<T: Owned + Copy + Equal, D: Owned>(self, innermost: T) -> T? {
+fn Search.outcome(self, innermost: T) -> T? {
   var value = copy innermost
   for step in reverse @steps {
     operation = @kit.operations[step.operation]
