@@ -23,7 +23,7 @@ fn parallel(a: F64, b: F64) -> F64? {
 
 // Each promise is true even after rounding, and each operation treats 0.0 and -0.0 alike. All but
 // "||" and "max" can give NaN.
-pub fn float_operations() -> List<Operation<F64>> {
+fn all_operations() -> List<Operation<F64>> {
   [
     Operation { symbol: "+", apply: add, is_commutative: true, is_monotonic: true },
     Operation { symbol: "-", apply: subtract, is_monotonic: true },
@@ -50,7 +50,7 @@ const tenths = [0.1, 0.2, 0.3, 0.4, 0.6, 0.7, 1.1, -0.1, -0.3]
 // These swallow small values, underflow and overflow.
 const extremes = [0.0, -0.0, 1.0, -1.0, 3.0, 1e16, 5e-324, 1e308, -1e308, infinity, -infinity]
 
-fn random_kit(edit rng: random.Rng, kinds: Int, operation_count: Int) -> Kit<F64> {
+pub fn random_kit(edit rng: random.Rng, kinds: Int, operation_count: Int) -> Kit<F64> {
   values = match rng.below(3) {
     0 => tenths.list()
     1 => extremes.list()
@@ -59,7 +59,7 @@ fn random_kit(edit rng: random.Rng, kinds: Int, operation_count: Int) -> Kit<F64
 
   Kit {
     stock: random_stock(edit rng, values, kinds, max_quantity: 3),
-    operations: some_of(edit rng, float_operations(), operation_count),
+    operations: some_of(edit rng, all_operations(), operation_count),
   }
 }
 
@@ -83,7 +83,7 @@ fn at_least(value: F64, target: F64) -> F64 {
 
 fn out_of_phase(value: F64, target: F64) -> F64 { min(gap(value, target), 1e6).cos() }
 
-fn random_goal(edit rng: random.Rng) -> Goal<F64, F64> {
+pub fn random_goal(edit rng: random.Rng) -> Goal<F64, F64> {
   target = random_target(edit rng)
   match rng.below(5) {
     0 => Goal { target, distance: hundredths, is_monotonic: true }

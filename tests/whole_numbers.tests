@@ -40,7 +40,7 @@ fn lopsided(value: Int, target: Int) -> Int { max(target - value, 9 * (value - t
 fn coarse(value: Int, target: Int) -> Int { (value - target).abs() / 5 + 1 }
 fn around_dial(value: Int, target: Int) -> Int { (value - target - 1).floor_mod(997) }
 
-fn random_goal(edit rng: random.Rng) -> Goal<Int, Int> {
+pub fn random_goal(edit rng: random.Rng) -> Goal<Int, Int> {
   target = rng.below([60, 300, 5000][rng.below(3)]) - 20
   match rng.below(5) {
     0 => Goal { target, distance: lopsided, is_monotonic: true }
@@ -50,7 +50,7 @@ fn random_goal(edit rng: random.Rng) -> Goal<Int, Int> {
   }
 }
 
-fn random_kit(
+pub fn random_kit(
   edit rng: random.Rng,
   kinds: Int,
   max_quantity: Int,
