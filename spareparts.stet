@@ -36,7 +36,7 @@ pub fn closest<T: Owned + Copy + Ordered, D: Owned + Copy + Ordered>(
   // What's reported about a recipe is true of its expression.
   claim if succeeds {
     every recipe in result {
-      identical(kit.evaluate(recipe.expression), some(recipe.value))
+      identical(kit.value_of(recipe.expression), some(recipe.value))
         and identical(recipe.distance, goal.distance(recipe.value, goal.target))
         and recipe.part_count == recipe.expression.leaves().size
     }

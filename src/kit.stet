@@ -42,8 +42,22 @@ pub fn Kit.usable_pieces(self, max_parts: Size) -> Size {
   total
 }
 
+// What an expression makes, for claims. It calls the caller's functions and none of this package's.
+pub spec fn Kit.value_of<T: Owned + Copy + Equal>(self, expression: Expression) -> T? {
+  match expression {
+    :part(position) => @stock.get(position)?.value
+    :join(at, left, right) => {
+      operation = try @operations.get(at)
+      value = try operation.apply(try @value_of(left), try @value_of(right))
+      if value == value { value } else { none }
+    }
+  }
+}
+
 // Returns none if one of the joins has no result. The expression's positions must be in this kit.
 pub fn Kit.evaluate<T: Owned + Copy + Equal>(self, expression: Expression) -> T? {
+  claim identical(result, @value_of(expression))
+
   match expression {
     :part(position) => @stock[position].value
     :join(operation, left, right) =>

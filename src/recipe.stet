@@ -28,7 +28,7 @@ pub spec fn is_sound<T: Owned + Copy + Equal, D: Owned>(
 ) -> Bool {
   is_in_stock(kit, recipe.expression)
     and recipe.part_count == recipe.expression.leaves().size
-    and identical(kit.evaluate(recipe.expression), some(recipe.value))
+    and identical(kit.value_of(recipe.expression), some(recipe.value))
     and identical(recipe.distance, goal.distance(recipe.value, goal.target))
 }
 
