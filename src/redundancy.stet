@@ -1,6 +1,27 @@
 // Decides when one more way to make a value adds nothing to the ways that are already kept.
 
+part proofs/redundancy
+
 import ./groups { GroupId, Groups }
+
+// The stock covers both lists of pieces at once.
+pub spec fn fit_together(quantities: [Int], ours: [Int], others: [Int]) -> Bool {
+  every part in 0..quantities.size {
+    ours.count_of(part) + others.count_of(part) <= quantities[part]
+  }
+}
+
+// A recipe with these other pieces could use `way`, and none of its rivals.
+pub spec fn is_needed_beside(
+  groups: Groups,
+  quantities: [Int],
+  way: GroupId,
+  rivals: [GroupId],
+  others: [Int],
+) -> Bool {
+  fit_together(quantities, groups.pieces(way), others)
+    and every rival in rivals { not fit_together(quantities, groups.pieces(rival), others) }
+}
 
 // True only if, whichever `spare` other pieces a recipe uses beside `way`, one of its rivals would
 // be in stock in its place. It may miss such a case, which only leaves a table larger.
@@ -15,6 +36,12 @@ pub fn is_redundant(
   rivals: [GroupId],
   spare: Size,
 ) -> Bool {
+  claim every others: List<Int> {
+    if others.size <= spare and is_needed_beside(groups, quantities, way, rivals, others) {
+      not result
+    }
+  }
+
   ours = groups.pieces(way)
 
   // This is by far the commonest case, and is much quicker to test.
@@ -22,10 +49,20 @@ pub fn is_redundant(
 
   var spent = 0, counted = List<Size>()
   for rival in reverse rivals {
+    invariant every others: List<Int> {
+      if others.size <= spare and is_needed_beside(groups, quantities, way, rivals, others) {
+        spent <= pieces_among(others, counted)
+      }
+    }
+
+    spec before = counted
     theirs = groups.pieces(rival)
     earlier = counted.size
     var cost = spare + 1
-    for part in theirs {
+    for done, part in theirs {
+      invariant earlier <= counted.size and counted[..earlier] == before
+      invariant is_cheapest(quantities, ours, theirs, spare, done, counted[earlier..], cost)
+
       needed = theirs.count(piece => piece == part)
       to_exhaust = quantities[part] - needed + 1
       if to_exhaust <= spare and needed > ours.count(piece => piece == part) {
@@ -37,6 +74,14 @@ pub fn is_redundant(
     if counted[earlier..].any(part => counted[..earlier].has(part)) {
       counted.truncate(earlier)
     } else {
+      prove every others: List<Int> {
+        if others.size <= spare and is_needed_beside(groups, quantities, way, rivals, others) {
+          pieces_among(others, before) + cost <= pieces_among(others, counted)
+        }
+      } by {
+        shutting_out_costs(quantities, ours, theirs, spare, others, counted, earlier, cost)
+      }
+
       spent += cost
       if spent > spare { return true }
     }
