@@ -1,12 +1,31 @@
 // How many of each part are still unused, while a recipe is being tried.
-pub type Drawer { unused: List<Int> }
+pub type Drawer { pub readonly unused: List<Int> }
+
+// There's enough of each part for all of the pieces.
+pub spec fn covers(quantities: [Int], pieces: [Int]) -> Bool {
+  every part in pieces {
+    0 <= part < quantities.size and pieces.count_of(part) <= quantities[part]
+  }
+}
+
+// Taking the pieces out of `before` leaves `after`.
+pub spec fn leaves_over(before: [Int], pieces: [Int], after: [Int]) -> Bool {
+  after.size == before.size
+    and every part in 0..before.size { after[part] == before[part] - pieces.count_of(part) }
+}
 
 pub fn Drawer.new(take quantities: List<Int>) -> Drawer { Drawer { unused: quantities } }
 
 // Takes out all of the pieces, or else leaves them all and returns false.
 pub fn Drawer.remove(edit self, pieces: [Size]) -> Bool {
+  claim result == covers(old @unused, pieces)
+  claim if result { leaves_over(old @unused, pieces, @unused) } else { @unused == old @unused }
+
   for taken, part in pieces {
-    if @unused[part] == 0 {
+    invariant leaves_over(old @unused, pieces[..taken], @unused)
+    invariant covers(old @unused, pieces[..taken])
+
+    if @unused[part] <= 0 {
       @put_back(pieces[..taken])
       return false
     }
@@ -18,10 +37,18 @@ pub fn Drawer.remove(edit self, pieces: [Size]) -> Bool {
 }
 
 pub fn Drawer.put_back(edit self, pieces: [Size]) {
-  for part in pieces { @unused[part] += 1 }
+  claim leaves_over(@unused, pieces, old @unused)
+
+  for done, part in pieces {
+    invariant leaves_over(@unused, pieces[..done], old @unused)
+
+    @unused[part] += 1
+  }
 }
 
 pub fn Drawer.has(self, pieces: [Size]) -> Bool {
+  claim result == covers(@unused, pieces)
+
   pieces.all(part => pieces.count(piece => piece == part) <= @unused[part])
 }
 

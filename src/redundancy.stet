@@ -19,8 +19,9 @@ pub spec fn is_needed_beside(
   rivals: [GroupId],
   others: [Int],
 ) -> Bool {
-  fit_together(quantities, groups.pieces(way), others)
-    and every rival in rivals { not fit_together(quantities, groups.pieces(rival), others) }
+  fit_together(quantities, groups.contents(Int(way)), others) and every rival in rivals {
+    not fit_together(quantities, groups.contents(Int(rival)), others)
+  }
 }
 
 // True only if, whichever `spare` other pieces a recipe uses beside `way`, one of its rivals would
