@@ -6,13 +6,15 @@
 // each such operand for the outermost join, and then does the same inside the other operand, until
 // what remains is small enough to be in a table too.
 
+part proofs/search
+
 import ./crossing
-import ./drawer { Drawer }
+import ./drawer { Drawer, covers, leaves_over }
 import ./expression { Expression }
 import ./goal { Goal, NotANumber }
-import ./groups { GroupId }
+import ./groups { GroupId, Groups }
 import ./kit { Kit, is_nan }
-import ./recipe { Recipe, is_sound, recipe_for }
+import ./recipe { Recipe, is_in_stock, is_sound, recipe_for }
 import ./tables { Row, Tables }
 
 // A join that has one operand, and is waiting for the other.
@@ -36,6 +38,18 @@ type Search<T: Owned + Copy + Ordered, D: Owned + Copy + Ordered> {
 }
   claim if @best is some(recipe) { is_sound(@kit, @goal, recipe) }
 
+// The drawer has the whole stock, and there's a choice of ways for each of `operands` operands.
+spec fn Search.is_ready(self, operands: Int) -> Bool {
+  @drawer.unused == @kit.stock.map(part => Int(part.quantity)) and @choices.size == operands
+}
+
+// Whatever was tried since `before` has been undone.
+spec fn Search.is_restored(self, before: Search<T, D>) -> Bool {
+  @drawer.unused == before.drawer.unused
+    and @choices == before.choices
+    and identical(@steps, before.steps)
+}
+
 // Returns none if nothing of this size is strictly closer than `to_beat`.
 pub fn best_of_size<T: Owned + Copy + Ordered, D: Owned + Copy + Ordered>(
   kit: Kit<T>,
@@ -55,6 +69,10 @@ pub fn best_of_size<T: Owned + Copy + Ordered, D: Owned + Copy + Ordered>(
 
 // Tries every way to complete the steps with `size` more parts.
 fn Search.fill(edit self, size: Int) fails NotANumber {
+  proved require @is_ready(@steps.size)
+
+  claim if succeeds { @is_restored(old self) }
+
   tables = @tables
   if size <= tables.largest() { return @fill_from(tables.rows(size)) }
 
@@ -71,6 +89,10 @@ fn Search.fill(edit self, size: Int) fails NotANumber {
 
 // Tries each join of `operand` with `rest` more parts.
 fn Search.join_to(edit self, operand: T, operand_size: Int, rest: Int) fails NotANumber {
+  proved require @is_ready(@steps.size + 1)
+
+  claim if succeeds { @is_restored(old self) }
+
   for operation in 0..@kit.operations.size {
     for is_operand_left in [true, false] {
       @steps.push(Step { operation, operand, is_operand_left })
@@ -86,6 +108,9 @@ fn Search.join_to(edit self, operand: T, operand_size: Int, rest: Int) fails Not
 // Completes the steps from a table.
 fn Search.fill_from(edit self, rows: [Row<T>]) fails NotANumber {
   from rows
+  proved require @is_ready(@steps.size)
+
+  claim if succeeds { @is_restored(old self) }
 
   if not @keeps_order() {
     for row in rows { _ = @offer(row) }
@@ -111,6 +136,9 @@ fn Search.keeps_order(self) -> Bool {
 // Completes the steps with a row, and keeps that if it's the best so far and is in stock.
 fn Search.offer(edit self, row: Row<T>) -> Verdict fails NotANumber {
   from row
+  proved require @is_ready(@steps.size)
+
+  claim if succeeds { @is_restored(old self) }
 
   value = @outcome(row.value) else return :passed_over
   distance = @goal.distance(value, @goal.target)
@@ -148,14 +176,75 @@ fn Search.outcome(self, innermost: T) -> T? {
   value
 }
 
+// From `done` on, there's one way from each of the choices, and `unused` covers them all at once.
+spec fn is_pick(
+  groups: Groups,
+  choices: [[GroupId]],
+  unused: [Int],
+  done: Int,
+  ways: [GroupId],
+) -> Bool {
+  ways.size == choices.size
+    and every at in max(done, 0)..ways.size { choices[at].has(ways[at]) }
+    and covers(unused, pieces_from(groups, ways, done))
+}
+
+// All the pieces of ways[start..].
+spec fn pieces_from(groups: Groups, ways: [GroupId], start: Int) -> [Int] {
+  decreases ways.size - start
+
+  way = ways.get(start) else return []
+  groups.contents(Int(way)) + pieces_from(groups, ways, start + 1)
+}
+
 // Looks for one way from each of the choices, such that the stock covers them all at once.
 fn Search.pick_ways(edit self, done: Size = 0) -> Bool {
+  proved require done <= @choices.size,
+    if done == 0 { @choices.size > 0 } else { @picked.size == done }
+
+  claim @drawer.unused == old @drawer.unused
+  claim done <= @picked.size and @picked[..done] == (old @picked)[..done]
+  claim if result {
+    is_pick(@tables.groups, @choices, @drawer.unused, done, @picked)
+  }
+
+  // It only gives up if there's no such pick.
+  claim every ways: List<GroupId> {
+    if is_pick(@tables.groups, @choices, @drawer.unused, done, ways) { result }
+  }
+
   if done == @choices.size { return true }
 
   groups = @tables.groups
-  for way in @choices[done] {
+  spec unused = @drawer.unused
+  for tried, way in @choices[done] {
+    invariant @drawer.unused == unused
+    invariant done <= @picked.size and @picked[..done] == (old @picked)[..done]
+    invariant every ways: List<GroupId> {
+      if is_pick(groups, @choices, unused, done, ways) {
+        not @choices[done][..tried].has(ways[done])
+      }
+    }
+
     pieces = groups.pieces(way)
+    prove every ways: List<GroupId> {
+      if is_pick(groups, @choices, unused, done, ways) and ways[done] == way {
+        covers(unused, pieces)
+      }
+    } by {
+      covers_first(unused, pieces, pieces_from(groups, ways, done + 1))
+    }
+
     if not @drawer.remove(pieces) { continue }
+
+    spec rest = @drawer.unused
+    prove every ways: List<GroupId> {
+      if ways.get(done) == way and is_pick(groups, @choices, unused, done, ways) {
+        is_pick(groups, @choices, rest, done + 1, ways)
+      }
+    } by {
+      covers_rest(unused, pieces, rest, pieces_from(groups, ways, done + 1))
+    }
 
     @picked.truncate(done)
     @picked.push(way)
@@ -163,6 +252,8 @@ fn Search.pick_ways(edit self, done: Size = 0) -> Bool {
     // allow(may-not-terminate): it goes one level down for each of the choices.
     is_found = @pick_ways(done + 1)
     @drawer.put_back(pieces)
+    prove @picked[done] == way
+    proof covers_rest(unused, pieces, rest, pieces_from(groups, @picked, done + 1))
     if is_found { return true }
   }
 
@@ -173,6 +264,15 @@ fn Search.pick_ways(edit self, done: Size = 0) -> Bool {
 fn Search.pick_ways_with(edit self, row: Row<T>) -> Bool {
   from row
 
+  claim @drawer.unused == old @drawer.unused and @choices == old @choices
+  claim if result {
+    is_pick(@tables.groups, @choices + [row.ways], @drawer.unused, 0, @picked)
+  }
+
+  claim every ways: List<GroupId> {
+    if is_pick(@tables.groups, @choices + [row.ways], @drawer.unused, 0, ways) { result }
+  }
+
   @choices.push(row.ways)
   is_found = @pick_ways()
   _ = @choices.pop()
@@ -180,8 +280,20 @@ fn Search.pick_ways_with(edit self, row: Row<T>) -> Bool {
 }
 
 fn Search.picked_expression(self) -> Expression {
+  proved require @picked.size == @steps.size + 1
+  proved require covers(
+    @kit.stock.map(part => Int(part.quantity)),
+    pieces_from(@tables.groups, @picked, 0),
+  )
+
+  // So the check in `recipe_for` never panics.
+  claim is_in_stock(@kit, result)
+  claim is_permutation(result.leaves(), pieces_from(@tables.groups, @picked, 0))
+
   var inner = @tables.groups.expression(@picked[@steps.size])
   for at, step in reverse @steps {
+    invariant is_permutation(inner.leaves(), pieces_from(@tables.groups, @picked, at))
+
     operand = @tables.groups.expression(@picked[at])
     inner = if step.is_operand_left {
       :join(step.operation, operand, inner)
