@@ -14,6 +14,17 @@ pub spec fn leaves_over(before: [Int], pieces: [Int], after: [Int]) -> Bool {
     and every part in 0..before.size { after[part] == before[part] - pieces.count_of(part) }
 }
 
+pub proof fn covers_first(quantities: [Int], first: [Int], second: [Int]) {
+  claim if covers(quantities, first + second) { covers(quantities, first) }
+}
+
+// Two lists of pieces fit together just when the second fits in what the first leaves.
+pub proof fn covers_rest(quantities: [Int], first: [Int], rest: [Int], second: [Int]) {
+  require covers(quantities, first), leaves_over(quantities, first, rest)
+
+  claim covers(quantities, first + second) == covers(rest, second)
+}
+
 pub fn Drawer.new(take quantities: List<Int>) -> Drawer { Drawer { unused: quantities } }
 
 // Takes out all of the pieces, or else leaves them all and returns false.

@@ -47,6 +47,11 @@ pub spec fn Groups.contents_from(self, origin: Origin) -> [Int] {
   }
 }
 
+// The groups that it refers to exist.
+pub spec fn Groups.has_halves(self, origin: Origin) -> Bool {
+  if origin is :join(_, left, right) { Int(left) < @groups.size and Int(right) < @groups.size }
+}
+
 pub fn Groups.new() -> Groups { Groups {} }
 
 pub fn Groups.add(edit self, origin: Origin) -> GroupId {

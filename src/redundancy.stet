@@ -43,6 +43,8 @@ pub fn is_redundant(
     }
   }
 
+  claim if rivals.is_empty() { not result }
+
   ours = groups.pieces(way)
 
   // This is by far the commonest case, and is much quicker to test.

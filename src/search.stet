@@ -6,10 +6,8 @@
 // each such operand for the outermost join, and then does the same inside the other operand, until
 // what remains is small enough to be in a table too.
 
-part proofs/search
-
 import ./crossing
-import ./drawer { Drawer, covers, leaves_over }
+import ./drawer { Drawer, covers, covers_first, covers_rest }
 import ./expression { Expression }
 import ./goal { Goal, NotANumber }
 import ./groups { GroupId, Groups }

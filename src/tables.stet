@@ -1,6 +1,8 @@
 // What small groups of parts can make: one sorted table for each number of parts.
 
-import ./drawer { Drawer }
+part proofs/tables
+
+import ./drawer { Drawer, covers, covers_rest }
 import ./groups { GroupId, Groups, Origin }
 import ./kit { Kit }
 import ./redundancy { is_redundant }
@@ -11,11 +13,35 @@ pub data Row<T: Owned> { value: T, ways: List<GroupId> }
 
 pub type Tables<T: Owned> {
   pub readonly groups: Groups,
-  quantities: List<Int>,
+  pub readonly quantities: List<Int>,
   // The tables leave out ways that only a longer recipe than this could need.
   max_parts: Size,
   // by_size[0] is the table for one part.
-  by_size: List<List<Row<T>>>,
+  pub readonly by_size: List<List<Row<T>>>,
+}
+  claim every at, rows in @by_size { are_rows(@groups, @quantities, rows, at + 1) }
+
+// Each row can be made in at least one way, and its ways all have `size` pieces and are in stock.
+pub spec fn are_rows<T: Owned>(
+  groups: Groups,
+  quantities: [Int],
+  rows: [Row<T>],
+  size: Int,
+) -> Bool {
+  every row in rows {
+    row.ways.size > 0 and are_ways(groups, quantities, row.ways, size)
+  }
+}
+
+pub spec fn are_ways(groups: Groups, quantities: [Int], ways: [GroupId], size: Int) -> Bool {
+  every way in ways {
+    Int(way) < groups.count() and is_handful(quantities, groups.contents(Int(way)), size)
+  }
+}
+
+// There are `size` pieces, and they're in stock.
+pub spec fn is_handful(quantities: [Int], pieces: [Int], size: Int) -> Bool {
+  pieces.size == size and covers(quantities, pieces)
 }
 
 type Candidate<T: Owned> { value: T, origin: Origin }
@@ -28,9 +54,15 @@ const default_batch_size = 1 << 16
 pub fn Tables.new<T: Owned + Copy + Ordered>(kit: Kit<T>, max_parts: Size) -> Tables<T> {
   require max_parts >= 1
 
+  claim result.largest() == 1 and result.quantities == kit.quantities()
+  claim (result.by_size[0].size > 0) == kit.stock.any(part => part.quantity > 0)
+
   var tables = Tables<T> { groups: Groups(), quantities: kit.quantities(), max_parts, by_size: [] }
   var batch = List<Candidate<T>>(), rows = List<Row<T>>()
   for position, part in kit.stock {
+    invariant tables.are_candidates(batch)
+    invariant (batch.size > 0) == kit.stock[..position].any(it => it.quantity > 0)
+
     if part.quantity > 0 {
       batch.push(Candidate { value: part.value, origin: :part(position) })
     }
@@ -59,11 +91,21 @@ pub fn Tables.grow<T: Owned + Copy + Ordered>(
   max_groups: Int?,
   batch_size: Int = default_batch_size,
 ) -> Bool {
+  // It only ever adds one table, and leaves the others as they were.
+  claim @largest() == (old self).largest() + Int(result)
+  claim identical(@by_size[..(old self).largest()], old @by_size)
+
   size = @largest() + 1
   earlier_groups = @groups.count()
   var drawer = Drawer(@quantities), batch = List<Candidate<T>>(), rows = List<Row<T>>()
   for smaller in 1..=size / 2 {
+    invariant @is_extension_of(old self) and drawer.unused == @quantities
+    invariant @are_candidates(batch) and @are_next_rows(rows)
+
     for at in 0..@rows(smaller).size {
+      invariant @is_extension_of(old self) and drawer.unused == @quantities
+      invariant @are_candidates(batch) and @are_next_rows(rows)
+
       // Two rows of the same table only need to meet once.
       first_partner = if smaller * 2 == size { at } else { 0 }
       partners = @rows(size - smaller)[first_partner..]
@@ -91,7 +133,14 @@ fn Tables.propose<T: Owned + Copy + Ordered>(
   edit drawer: Drawer,
   edit batch: List<Candidate<T>>,
 ) {
+  proved require drawer.unused == @quantities and @are_candidates(batch)
+  proved require @can_pair(row, partners)
+
+  claim drawer.unused == @quantities and @are_candidates(batch)
+
   for way in row.ways {
+    invariant drawer.unused == @quantities and @are_candidates(batch)
+
     // (a + b) + c was already made as a + (b + c), when it was the turn of the smaller a.
     worth_trying = List
       .filled_by(kit.operations.size, index => index)
@@ -102,9 +151,23 @@ fn Tables.propose<T: Owned + Copy + Ordered>(
 
     if not drawer.remove(@groups.pieces(way)) { panic("every group in a table is in stock") }
     for partner in partners {
+      invariant @are_candidates(batch)
+
       for other in partner.ways {
+        invariant @are_candidates(batch)
+
         if not drawer.has(@groups.pieces(other)) { continue }
+        proof covers_rest(
+          @quantities,
+          @groups.contents(Int(way)),
+          drawer.unused,
+          @groups.contents(Int(other)),
+        )
         for index in worth_trying {
+          invariant @are_candidates(batch)
+
+          prove @is_next(:join(index, way, other))
+          prove @is_next(:join(index, other, way))
           operation = kit.operations[index]
           if operation.join(row.value, partner.value) is some(value) {
             batch.push(Candidate { value, origin: :join(index, way, other) })
@@ -128,22 +191,43 @@ fn Tables.merge<T: Owned + Copy + Ordered>(
   edit batch: List<Candidate<T>>,
   edit rows: List<Row<T>>,
 ) {
+  proved require @are_candidates(batch) and @are_next_rows(rows)
+
+  claim @is_extension_of(old self) and @are_next_rows(rows) and batch.size == 0
+  claim if @largest() == 0 and (old rows).size == 0 { (rows.size > 0) == ((old batch).size > 0) }
+
   batch.sort_with((a, b) => a.value < b.value)
   known = rows.size
   var rivals = List<GroupId>()
-  for equals in batch.chunks_by(candidate => candidate.value) {
+  for done, equals in batch.chunks_by(candidate => candidate.value) {
+    invariant @is_extension_of(old self) and @are_next_rows(rows) and known <= rows.size
+    invariant if @largest() == 0 and known == 0 { (rows.size > 0) == (done > 0) }
+
+    prove (old self).are_candidates(equals)
     value = equals[0].value
     found = find_row(rows[..known], value)
 
     // Ways with fewer parts are rivals too, since a longer recipe for a value is never listed.
     rivals.clear()
     for smaller in @by_size {
+      invariant if @largest() == 0 { rivals.size == 0 }
+
       if find_row(smaller, value) is some(at) { rivals.extend(smaller[at].ways) }
     }
 
     if found is some(at) { rivals.extend(rows[at].ways) }
     earlier = rivals.size
-    for candidate in equals { @add_if_needed(candidate.origin, edit rivals) }
+    for tried, candidate in equals {
+      invariant @is_extension_of(old self) and @are_next_rows(rows)
+      invariant earlier <= rivals.size and @are_next_ways(rivals[earlier..])
+      invariant tried == 0 or rivals.size > 0
+
+      spec before = self
+      prove (old self).is_next(candidate.origin)
+      prove @is_next(candidate.origin)
+      @add_if_needed(candidate.origin, edit rivals)
+      proof rows_survive(before.groups, @groups, @quantities, rows, @largest() + 1)
+    }
 
     if found is some(at) {
       rows[at].ways.extend(rivals[earlier..])
@@ -158,6 +242,11 @@ fn Tables.merge<T: Owned + Copy + Ordered>(
 
 // Adds a group to the ways of making one value, unless they can always stand in for it.
 fn Tables.add_if_needed(edit self, origin: Origin, edit ways: List<GroupId>) {
+  proved require @is_next(origin)
+
+  claim @is_extension_of(old self)
+  claim (old ways).is_prefix_of(ways) and ways.size > 0 and @are_next_ways(ways[(old ways).size..])
+
   way = @groups.add(origin)
   spare = @max_parts - @groups.pieces(way).size
   if is_redundant(@groups, @quantities, way, ways, spare) {
