@@ -33,6 +33,11 @@ pub fn closest<T: Owned + Copy + Ordered, D: Owned + Copy + Ordered>(
     every recipe in result { checked.is_in_stock(kit, recipe.expression) }
   }
 
+  // Nor more parts than were asked for.
+  claim if succeeds {
+    every recipe in result { recipe.expression.leaves().size <= max_parts }
+  }
+
   // What's reported about a recipe is true of its expression.
   claim if succeeds {
     every recipe in result {
@@ -64,6 +69,17 @@ pub fn closest<T: Owned + Copy + Ordered, D: Owned + Copy + Ordered>(
 
   var tables = building.Tables<T>.new(kit, longest), has_room = true, recipes = List<Recipe<T, D>>()
   for size in 1..=longest {
+    invariant every recipe in recipes {
+      checked.is_sound(kit, goal, recipe) and recipe.part_count < size
+    }
+
+    invariant every later in 0..recipes.size {
+      every earlier in 0..later {
+        recipes[earlier].part_count < recipes[later].part_count
+          and recipes[later].distance < recipes[earlier].distance
+      }
+    }
+
     if tables.largest() < size / 2 { _ = tables.grow(kit, max_groups: none) }
     if has_room and tables.largest() < size - shortfall {
       has_room = tables.grow(kit, extra_table_size)
@@ -74,9 +90,7 @@ pub fn closest<T: Owned + Copy + Ordered, D: Owned + Copy + Ordered>(
     to_beat = recipes.last()?.distance
     recipe = search.best_of_size(kit, goal, tables, size, to_beat) else continue
     is_unbeatable = goal.is_unbeatable(recipe.distance)
-
-    // allow(slow-guard): it looks at one recipe for each number of parts.
-    checked.append(edit recipes, recipe)
+    recipes.push(recipe)
     if is_unbeatable { break }
   }
 

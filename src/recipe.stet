@@ -50,19 +50,10 @@ pub fn recipe_for<T: Owned + Copy + Equal, D: Owned + Equal>(
 ) -> Recipe<T, D>? fails NotANumber {
   require has_stock_for(kit, expression)
 
-  claim if succeeds and result is some(recipe) { is_sound(kit, goal, recipe) }
+  claim if succeeds and result is some(recipe) {
+    is_sound(kit, goal, recipe) and identical(recipe.expression, expression)
+  }
 
   value = try kit.evaluate(expression)
   Recipe { expression, part_count: expression.pieces().size, value, distance: goal.measure(value) }
-}
-
-// Adds a recipe, which has to be longer and strictly closer than all of those before it.
-pub fn append<T: Owned, D: Owned + Ordered>(
-  edit recipes: List<Recipe<T, D>>,
-  take recipe: Recipe<T, D>,
-) {
-  require recipes.all(shorter => shorter.part_count < recipe.part_count)
-  require recipes.all(shorter => recipe.distance < shorter.distance)
-
-  recipes.push(recipe)
 }

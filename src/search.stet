@@ -6,6 +6,8 @@
 // each such operand for the outermost join, and then does the same inside the other operand, until
 // what remains is small enough to be in a table too.
 
+part proofs/search
+
 import ./crossing
 import ./drawer { Drawer, covers, covers_first, covers_rest }
 import ./expression { Expression }
@@ -13,7 +15,7 @@ import ./goal { Goal, NotANumber }
 import ./groups { GroupId, Groups }
 import ./kit { Kit, is_nan }
 import ./recipe { Recipe, is_in_stock, is_sound, recipe_for }
-import ./tables { Row, Tables }
+import ./tables { Row, Tables, are_rows, are_ways }
 
 // A join that has one operand, and is waiting for the other.
 type Step<T: Owned> { operation: Size, operand: T, is_operand_left: Bool }
@@ -24,6 +26,8 @@ type Search<T: Owned + Copy + Ordered, D: Owned + Copy + Ordered> {
   kit: read Kit<T>,
   goal: read Goal<T, D>,
   tables: read Tables<T>,
+  // How many parts the recipe is to have.
+  size: ProofOnly<Int>,
   drawer: Drawer,
   // The outermost comes first.
   steps: List<Step<T>> = [],
@@ -34,19 +38,7 @@ type Search<T: Owned + Copy + Ordered, D: Owned + Copy + Ordered> {
   to_beat: D?,
   best: Recipe<T, D>? = none,
 }
-  claim if @best is some(recipe) { is_sound(@kit, @goal, recipe) }
-
-// The drawer has the whole stock, and there's a choice of ways for each of `operands` operands.
-spec fn Search.is_ready(self, operands: Int) -> Bool {
-  @drawer.unused == @kit.stock.map(part => Int(part.quantity)) and @choices.size == operands
-}
-
-// Whatever was tried since `before` has been undone.
-spec fn Search.is_restored(self, before: Search<T, D>) -> Bool {
-  @drawer.unused == before.drawer.unused
-    and @choices == before.choices
-    and identical(@steps, before.steps)
-}
+  claim if @best is some(recipe) { is_sound(@kit, @goal, recipe) and recipe.part_count == @size }
 
 // Returns none if nothing of this size is strictly closer than `to_beat`.
 pub fn best_of_size<T: Owned + Copy + Ordered, D: Owned + Copy + Ordered>(
@@ -58,16 +50,28 @@ pub fn best_of_size<T: Owned + Copy + Ordered, D: Owned + Copy + Ordered>(
 ) -> Recipe<T, D>? fails NotANumber {
   require size / 2 <= tables.largest()
 
-  claim if succeeds and result is some(recipe) { is_sound(kit, goal, recipe) }
+  claim if succeeds and result is some(recipe) {
+    is_sound(kit, goal, recipe)
+      and recipe.part_count == size
+      and if to_beat is some(bar) { recipe.distance < bar }
+  }
 
-  var search = Search<T, D> { kit, goal, tables, drawer: Drawer(kit.quantities()), to_beat }
+  var search = Search<T, D> {
+    kit,
+    goal,
+    tables,
+    size: proof_only(size),
+    drawer: Drawer(kit.quantities()),
+    to_beat,
+  }
+
   search.fill(size)
   search.best
 }
 
 // Tries every way to complete the steps with `size` more parts.
 fn Search.fill(edit self, size: Int) fails NotANumber {
-  proved require @is_ready(@steps.size)
+  proved require @is_ready(@steps.size, size)
 
   claim if succeeds { @is_restored(old self) }
 
@@ -87,7 +91,7 @@ fn Search.fill(edit self, size: Int) fails NotANumber {
 
 // Tries each join of `operand` with `rest` more parts.
 fn Search.join_to(edit self, operand: T, operand_size: Int, rest: Int) fails NotANumber {
-  proved require @is_ready(@steps.size + 1)
+  proved require @is_ready(@steps.size + 1, rest)
 
   claim if succeeds { @is_restored(old self) }
 
@@ -106,7 +110,8 @@ fn Search.join_to(edit self, operand: T, operand_size: Int, rest: Int) fails Not
 // Completes the steps from a table.
 fn Search.fill_from(edit self, rows: [Row<T>]) fails NotANumber {
   from rows
-  proved require @is_ready(@steps.size)
+  proved require @is_ready(@steps.size, @parts_left())
+  proved require are_rows(@tables.groups, @tables.quantities, rows, @parts_left())
 
   claim if succeeds { @is_restored(old self) }
 
@@ -134,7 +139,9 @@ fn Search.keeps_order(self) -> Bool {
 // Completes the steps with a row, and keeps that if it's the best so far and is in stock.
 fn Search.offer(edit self, row: Row<T>) -> Verdict fails NotANumber {
   from row
-  proved require @is_ready(@steps.size)
+  proved require @is_ready(@steps.size, @parts_left())
+  proved require row.ways.size > 0
+    and are_ways(@tables.groups, @tables.quantities, row.ways, @parts_left())
 
   claim if succeeds { @is_restored(old self) }
 
@@ -144,6 +151,8 @@ fn Search.offer(edit self, row: Row<T>) -> Verdict fails NotANumber {
   // A NaN is left for `recipe_for` to refuse, since it only matters if the stock can make it.
   if not (@is_closer(distance) or is_nan(distance)) { return :too_far }
   if not @pick_ways_with(row) { return :passed_over }
+
+  proof pick_size(@tables.groups, @choices + [row.ways], 0, @picked)
 
   // Values that compare equal share a row, even if they behave differently, as 0.0 and -0.0 can.
   // So the picked ways may make something other than the outcome, and it's that which counts.
