@@ -57,10 +57,27 @@ pub fn closest<T: Owned + Copy + Ordered, D: Owned + Copy + Ordered>(
     }
   }
 
+  // If there's anything to use, the list starts with a single part.
+  spec has_parts = max_parts > 0 and kit.stock.any(part => part.quantity > 0)
+  claim if succeeds and has_parts { result.size > 0 and result[0].part_count == 1 }
+
+  // A NaN in the target or the stock is always refused, and it only fails for a NaN that's real.
+  claim (fails :target) == (goal.target != goal.target)
+  claim if succeeds {
+    every part in kit.stock { part.value == part.value }
+  }
+
+  claim if fails :part(at) {
+    at < kit.stock.size and kit.stock[at].value != kit.stock[at].value
+  }
+
+  claim if fails :distance { checked.can_meet_nan(kit, goal, max_parts) }
+
   if kits.is_nan(goal.target) { fail :target }
   if kit.stock.find_where(part => kits.is_nan(part.value)) is some(at) { fail :part(at) }
 
   longest = kit.usable_pieces(max_parts)
+  prove (longest > 0) == has_parts
   if longest == 0 { return [] }
 
   // A table that's one part short of a recipe costs more to build than a binary search would save.
@@ -71,6 +88,12 @@ pub fn closest<T: Owned + Copy + Ordered, D: Owned + Copy + Ordered>(
   for size in 1..=longest {
     invariant every recipe in recipes {
       checked.is_sound(kit, goal, recipe) and recipe.part_count < size
+    }
+
+    invariant if size == 1 {
+      recipes.size == 0 and tables.has_parts_of(kit) and tables.largest() == 1
+    } else {
+      recipes.size > 0 and recipes[0].part_count == 1
     }
 
     invariant every later in 0..recipes.size {

@@ -13,6 +13,8 @@ pub fn Expression.pieces(self) -> List<Int> {
 
 // The same list, for claims.
 pub spec fn Expression.leaves(self) -> [Int] {
+  claim result.size >= 1 and (result.size == 1) == (self is :part(_))
+
   match self {
     :part(position) => [position]
     :join(_, left, right) => left.leaves() + right.leaves()

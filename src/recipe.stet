@@ -32,6 +32,20 @@ pub spec fn is_sound<T: Owned + Copy + Equal, D: Owned>(
     and identical(recipe.distance, goal.distance(recipe.value, goal.target))
 }
 
+// Something that can be built from at most `max_parts` parts is at a distance that's NaN.
+pub spec fn can_meet_nan<T: Owned + Copy + Equal, D: Owned + Equal>(
+  kit: Kit<T>,
+  goal: Goal<T, D>,
+  max_parts: Int,
+) -> Bool {
+  any expression: Expression {
+    is_in_stock(kit, expression)
+      and expression.leaves().size <= max_parts
+      and kit.value_of(expression) is some(value)
+      and goal.distance(value, goal.target) != goal.distance(value, goal.target)
+  }
+}
+
 pub fn has_stock_for<T: Owned>(kit: Kit<T>, expression: Expression) -> Bool {
   claim result == is_in_stock(kit, expression)
 
@@ -52,6 +66,11 @@ pub fn recipe_for<T: Owned + Copy + Equal, D: Owned + Equal>(
 
   claim if succeeds and result is some(recipe) {
     is_sound(kit, goal, recipe) and identical(recipe.expression, expression)
+  }
+
+  claim if succeeds { (result is none) == (kit.value_of(expression) is none) }
+  claim if fails {
+    fails :distance and can_meet_nan(kit, goal, expression.leaves().size)
   }
 
   value = try kit.evaluate(expression)

@@ -14,7 +14,7 @@ import ./expression { Expression }
 import ./goal { Goal, NotANumber }
 import ./groups { GroupId, Groups }
 import ./kit { Kit, is_nan }
-import ./recipe { Recipe, is_in_stock, is_sound, recipe_for }
+import ./recipe { Recipe, can_meet_nan, is_in_stock, is_sound, recipe_for }
 import ./tables { Row, Tables, are_rows, are_ways }
 
 // A join that has one operand, and is waiting for the other.
@@ -56,6 +56,13 @@ pub fn best_of_size<T: Owned + Copy + Ordered, D: Owned + Copy + Ordered>(
       and if to_beat is some(bar) { recipe.distance < bar }
   }
 
+  claim if fails { fails :distance and can_meet_nan(kit, goal, size) }
+
+  // If there's any part, and nothing to beat, one is found.
+  claim if succeeds and size == 1 and to_beat is none and tables.has_parts_of(kit) {
+    result is not none
+  }
+
   var search = Search<T, D> {
     kit,
     goal,
@@ -74,6 +81,10 @@ fn Search.fill(edit self, size: Int) fails NotANumber {
   proved require @is_ready(@steps.size, size)
 
   claim if succeeds { @is_restored(old self) }
+  claim if fails { fails :distance and can_meet_nan(@kit, @goal, @size) }
+  claim if succeeds and (old self).wants_one_part() and @tables.has_parts_of(@kit) {
+    @to_beat is not none
+  }
 
   tables = @tables
   if size <= tables.largest() { return @fill_from(tables.rows(size)) }
@@ -81,6 +92,10 @@ fn Search.fill(edit self, size: Int) fails NotANumber {
   for smaller in 1..=size / 2 {
     for row in tables.rows(smaller) {
       @choices.push(row.ways)
+
+      // Without these steps the proof takes a long search.
+      prove way_size(tables.groups, row.ways) == smaller
+      prove @parts_left() == size - smaller
 
       // allow(may-not-terminate): each step leaves fewer parts to place.
       if @pick_ways() { @join_to(row.value, smaller, size - smaller) }
@@ -94,6 +109,7 @@ fn Search.join_to(edit self, operand: T, operand_size: Int, rest: Int) fails Not
   proved require @is_ready(@steps.size + 1, rest)
 
   claim if succeeds { @is_restored(old self) }
+  claim if fails { fails :distance and can_meet_nan(@kit, @goal, @size) }
 
   for operation in 0..@kit.operations.size {
     for is_operand_left in [true, false] {
@@ -114,20 +130,38 @@ fn Search.fill_from(edit self, rows: [Row<T>]) fails NotANumber {
   proved require are_rows(@tables.groups, @tables.quantities, rows, @parts_left())
 
   claim if succeeds { @is_restored(old self) }
+  claim if fails { fails :distance and can_meet_nan(@kit, @goal, @size) }
+  claim if succeeds and (old self).wants_one_part() and rows.size > 0 { @to_beat is not none }
 
   if not @keeps_order() {
-    for row in rows { _ = @offer(row) }
+    for done, row in rows {
+      invariant if (old self).wants_one_part() and done > 0 { @to_beat is not none }
+
+      _ = @offer(row)
+    }
+
     return
   }
 
   // The outcomes only get farther on each side of where they cross the target. So walk out from
   // there both ways, past any rows that have no outcome or aren't in stock.
+  prove if @wants_one_part() and rows.size > 0 {
+    @outcome(rows[0].value) is not none and @outcome(rows[rows.size - 1].value) is not none
+  }
+
   found = crossing.find(rows.size, @goal.target, at => @outcome(rows[at].value)) else return
-  for row in rows[found.at..found.end] {
+  prove if @wants_one_part() { found.start == 0 and found.end == rows.size }
+  for done, row in rows[found.at..found.end] {
+    invariant if (old self).wants_one_part() and done > 0 { @to_beat is not none }
+
     if @offer(row) is :too_far { break }
   }
 
-  for row in reverse rows[found.start..found.at] {
+  for left, row in reverse rows[found.start..found.at] {
+    invariant if (old self).wants_one_part() and (found.at < found.end or left < found.at) {
+      @to_beat is not none
+    }
+
     if @offer(row) is :too_far { break }
   }
 }
@@ -144,6 +178,12 @@ fn Search.offer(edit self, row: Row<T>) -> Verdict fails NotANumber {
     and are_ways(@tables.groups, @tables.quantities, row.ways, @parts_left())
 
   claim if succeeds { @is_restored(old self) }
+  claim if fails { fails :distance and can_meet_nan(@kit, @goal, @size) }
+  claim if succeeds and (old self).wants_one_part() { @to_beat is not none }
+
+  prove if @wants_one_part() {
+    is_pick(@tables.groups, @choices + [row.ways], @drawer.unused, 0, [row.ways[0]])
+  }
 
   value = @outcome(row.value) else return :passed_over
   distance = @goal.distance(value, @goal.target)
@@ -170,6 +210,8 @@ fn Search.is_closer(self, distance: D) -> Bool {
 
 // What the steps make of an innermost value.
 fn Search.outcome(self, innermost: T) -> T? {
+  claim if @steps.size == 0 { result is not none }
+
   var value = copy innermost
   for step in reverse @steps {
     operation = @kit.operations[step.operation]

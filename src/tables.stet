@@ -54,8 +54,8 @@ const default_batch_size = 1 << 16
 pub fn Tables.new<T: Owned + Copy + Ordered>(kit: Kit<T>, max_parts: Size) -> Tables<T> {
   require max_parts >= 1
 
-  claim result.largest() == 1 and result.quantities == kit.quantities()
-  claim (result.by_size[0].size > 0) == kit.stock.any(part => part.quantity > 0)
+  claim result.largest() == 1
+  claim result.has_parts_of(kit) == kit.stock.any(part => part.quantity > 0)
 
   var tables = Tables<T> { groups: Groups(), quantities: kit.quantities(), max_parts, by_size: [] }
   var batch = List<Candidate<T>>(), rows = List<Row<T>>()
@@ -75,6 +75,13 @@ pub fn Tables.new<T: Owned + Copy + Ordered>(kit: Kit<T>, max_parts: Size) -> Ta
 
 // The most parts that there's a table for.
 pub fn Tables.largest(self) -> Int { @by_size.size }
+
+// The tables were made from this stock, and there's a part in it.
+pub spec fn Tables.has_parts_of(self, kit: Kit<T>) -> Bool {
+  @quantities == kit.stock.map(part => Int(part.quantity))
+    and @by_size.size > 0
+    and @by_size[0].size > 0
+}
 
 // Returns the values that `size` parts can make, in ascending order, apart from some that fewer
 // parts can always make instead.

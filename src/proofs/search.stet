@@ -27,6 +27,13 @@ spec fn Search.has_beaten(self, to_beat: D?) -> Bool {
     and if to_beat is some(bar) { recipe.distance < bar }
 }
 
+// It's looking for a single part, in tables that were made from its own stock.
+spec fn Search.wants_one_part(self) -> Bool {
+  @size == 1
+    and @steps.size == 0
+    and @tables.quantities == @kit.stock.map(part => Int(part.quantity))
+}
+
 spec fn way_size(groups: Groups, ways: [GroupId]) -> Int {
   if ways.first() is some(way) { groups.contents(Int(way)).size } else { 0 }
 }
