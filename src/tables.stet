@@ -5,7 +5,7 @@ part proofs/tables
 import ./drawer { Drawer, covers, covers_rest }
 import ./groups { GroupId, Groups, Origin }
 import ./kit { Kit }
-import ./redundancy { is_redundant }
+import ./redundancy { fit_together, is_redundant }
 
 // Equal results share a row. It may need several ways to make its value, since the rest of a
 // recipe can use up the parts of one.
@@ -218,6 +218,7 @@ fn Tables.merge<T: Owned + Copy + Ordered>(
     rivals.clear()
     for smaller in @by_size {
       invariant if @largest() == 0 { rivals.size == 0 }
+      invariant every rival in rivals { Int(rival) < @groups.count() }
 
       if find_row(smaller, value) is some(at) { rivals.extend(smaller[at].ways) }
     }
@@ -227,6 +228,7 @@ fn Tables.merge<T: Owned + Copy + Ordered>(
     for tried, candidate in equals {
       invariant @is_extension_of(old self) and @are_next_rows(rows)
       invariant earlier <= rivals.size and @are_next_ways(rivals[earlier..])
+      invariant every rival in rivals { Int(rival) < @groups.count() }
       invariant tried == 0 or rivals.size > 0
 
       spec before = self
@@ -250,9 +252,20 @@ fn Tables.merge<T: Owned + Copy + Ordered>(
 // Adds a group to the ways of making one value, unless they can always stand in for it.
 fn Tables.add_if_needed(edit self, origin: Origin, edit ways: List<GroupId>) {
   proved require @is_next(origin)
+  proved require every way in ways { Int(way) < @groups.count() }
 
   claim @is_extension_of(old self)
   claim (old ways).is_prefix_of(ways) and ways.size > 0 and @are_next_ways(ways[(old ways).size..])
+
+  // Whatever else a recipe uses beside that group, one of the ways is then in stock too.
+  spec pieces = (old self).groups.contents_from(origin)
+  claim every others: List<Int> {
+    if pieces.size + others.size <= @max_parts and fit_together(@quantities, pieces, others) {
+      any kept in ways {
+        fit_together(@quantities, @groups.contents(Int(kept)), others)
+      }
+    }
+  }
 
   way = @groups.add(origin)
   spare = @max_parts - @groups.pieces(way).size
