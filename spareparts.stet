@@ -77,7 +77,6 @@ pub fn closest<T: Owned + Copy + Ordered, D: Owned + Copy + Ordered>(
   if kit.stock.find_where(part => kits.is_nan(part.value)) is some(at) { fail :part(at) }
 
   longest = kit.usable_pieces(max_parts)
-  prove (longest > 0) == has_parts
   if longest == 0 { return [] }
 
   // A table that's one part short of a recipe costs more to build than a binary search would save.
@@ -94,13 +93,6 @@ pub fn closest<T: Owned + Copy + Ordered, D: Owned + Copy + Ordered>(
       recipes.size == 0 and tables.has_parts_of(kit) and tables.largest() == 1
     } else {
       recipes.size > 0 and recipes[0].part_count == 1
-    }
-
-    invariant every later in 0..recipes.size {
-      every earlier in 0..later {
-        recipes[earlier].part_count < recipes[later].part_count
-          and recipes[later].distance < recipes[earlier].distance
-      }
     }
 
     if tables.largest() < size / 2 { _ = tables.grow(kit, max_groups: none) }

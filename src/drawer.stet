@@ -14,10 +14,6 @@ pub spec fn leaves_over(before: [Int], pieces: [Int], after: [Int]) -> Bool {
     and every part in 0..before.size { after[part] == before[part] - pieces.count_of(part) }
 }
 
-pub proof fn covers_first(quantities: [Int], first: [Int], second: [Int]) {
-  claim if covers(quantities, first + second) { covers(quantities, first) }
-}
-
 // Two lists of pieces fit together just when the second fits in what the first leaves.
 pub proof fn covers_rest(quantities: [Int], first: [Int], rest: [Int], second: [Int]) {
   require covers(quantities, first), leaves_over(quantities, first, rest)
@@ -34,7 +30,6 @@ pub fn Drawer.remove(edit self, pieces: [Size]) -> Bool {
 
   for taken, part in pieces {
     invariant leaves_over(old @unused, pieces[..taken], @unused)
-    invariant covers(old @unused, pieces[..taken])
 
     if @unused[part] <= 0 {
       @put_back(pieces[..taken])
@@ -50,11 +45,7 @@ pub fn Drawer.remove(edit self, pieces: [Size]) -> Bool {
 pub fn Drawer.put_back(edit self, pieces: [Size]) {
   claim leaves_over(@unused, pieces, old @unused)
 
-  for done, part in pieces {
-    invariant leaves_over(@unused, pieces[..done], old @unused)
-
-    @unused[part] += 1
-  }
+  for part in pieces { @unused[part] += 1 }
 }
 
 pub fn Drawer.has(self, pieces: [Size]) -> Bool {

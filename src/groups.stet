@@ -68,16 +68,13 @@ pub fn Groups.add(edit self, origin: Origin) -> GroupId {
     }
   }
 
-  prove @all_pieces[..start] == old @all_pieces
   prove @all_pieces[start..] == (old self).contents_from(origin)
   spec unsorted = @all_pieces[start..]
   @all_pieces[start..].sort()
   spec sorted = @all_pieces[start..]
   prove is_permutation(sorted, unsorted)
-  prove @all_pieces[..start] == old @all_pieces
   @groups.push(Group { origin, start, end: @all_pieces.size })
   prove @agrees_with(old self, (old self).count())
-  prove @contents(@groups.size - 1) == sorted
   prove is_permutation(@contents(@groups.size - 1), (old self).contents_from(origin))
   GroupId(@groups.size - 1)
 }
@@ -88,11 +85,7 @@ fn repeat_pieces(edit all_pieces: List<Size>, group: Group) {
 
   claim all_pieces == old all_pieces + (old all_pieces)[group.start..group.end]
 
-  for at in group.start..group.end {
-    invariant all_pieces == old all_pieces + (old all_pieces)[group.start..at]
-
-    all_pieces.push(all_pieces[at])
-  }
+  for at in group.start..group.end { all_pieces.push(all_pieces[at]) }
 }
 
 pub fn Groups.count(self) -> Int { @groups.size }

@@ -52,6 +52,7 @@ pub fn is_redundant(
 
   var spent = 0, counted = List<Size>()
   for rival in reverse rivals {
+    // A recipe that needs `way` has spent at least this many pieces on the counted parts.
     invariant every others: List<Int> {
       if others.size <= spare and is_needed_beside(groups, quantities, way, rivals, others) {
         spent <= pieces_among(others, counted)

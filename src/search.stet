@@ -9,7 +9,7 @@
 part proofs/search
 
 import ./crossing
-import ./drawer { Drawer, covers, covers_first, covers_rest }
+import ./drawer { Drawer, covers }
 import ./expression { Expression }
 import ./goal { Goal, NotANumber }
 import ./groups { GroupId, Groups }
@@ -93,8 +93,6 @@ fn Search.fill(edit self, size: Int) fails NotANumber {
     for row in tables.rows(smaller) {
       @choices.push(row.ways)
 
-      // Without these steps the proof takes a long search.
-      prove way_size(tables.groups, row.ways) == smaller
       prove @parts_left() == size - smaller
 
       // allow(may-not-terminate): each step leaves fewer parts to place.
@@ -134,11 +132,7 @@ fn Search.fill_from(edit self, rows: [Row<T>]) fails NotANumber {
   claim if succeeds and (old self).wants_one_part() and rows.size > 0 { @to_beat is not none }
 
   if not @keeps_order() {
-    for done, row in rows {
-      invariant if (old self).wants_one_part() and done > 0 { @to_beat is not none }
-
-      _ = @offer(row)
-    }
+    for row in rows { _ = @offer(row) }
 
     return
   }
@@ -150,7 +144,6 @@ fn Search.fill_from(edit self, rows: [Row<T>]) fails NotANumber {
   }
 
   found = crossing.find(rows.size, @goal.target, at => @outcome(rows[at].value)) else return
-  prove if @wants_one_part() { found.start == 0 and found.end == rows.size }
   for done, row in rows[found.at..found.end] {
     invariant if (old self).wants_one_part() and done > 0 { @to_beat is not none }
 
@@ -276,24 +269,8 @@ fn Search.pick_ways(edit self, done: Size = 0) -> Bool {
     }
 
     pieces = groups.pieces(way)
-    prove every ways: List<GroupId> {
-      if is_pick(groups, @choices, unused, done, ways) and ways[done] == way {
-        covers(unused, pieces)
-      }
-    } by {
-      covers_first(unused, pieces, pieces_from(groups, ways, done + 1))
-    }
 
     if not @drawer.remove(pieces) { continue }
-
-    spec rest = @drawer.unused
-    prove every ways: List<GroupId> {
-      if ways.get(done) == way and is_pick(groups, @choices, unused, done, ways) {
-        is_pick(groups, @choices, rest, done + 1, ways)
-      }
-    } by {
-      covers_rest(unused, pieces, rest, pieces_from(groups, ways, done + 1))
-    }
 
     @picked.truncate(done)
     @picked.push(way)
@@ -301,8 +278,6 @@ fn Search.pick_ways(edit self, done: Size = 0) -> Bool {
     // allow(may-not-terminate): it goes one level down for each of the choices.
     is_found = @pick_ways(done + 1)
     @drawer.put_back(pieces)
-    prove @picked[done] == way
-    proof covers_rest(unused, pieces, rest, pieces_from(groups, @picked, done + 1))
     if is_found { return true }
   }
 

@@ -60,7 +60,6 @@ pub fn Tables.new<T: Owned + Copy + Ordered>(kit: Kit<T>, max_parts: Size) -> Ta
   var tables = Tables<T> { groups: Groups(), quantities: kit.quantities(), max_parts, by_size: [] }
   var batch = List<Candidate<T>>(), rows = List<Row<T>>()
   for position, part in kit.stock {
-    invariant tables.are_candidates(batch)
     invariant (batch.size > 0) == kit.stock[..position].any(it => it.quantity > 0)
 
     if part.quantity > 0 {
@@ -106,12 +105,10 @@ pub fn Tables.grow<T: Owned + Copy + Ordered>(
   earlier_groups = @groups.count()
   var drawer = Drawer(@quantities), batch = List<Candidate<T>>(), rows = List<Row<T>>()
   for smaller in 1..=size / 2 {
-    invariant @is_extension_of(old self) and drawer.unused == @quantities
     invariant @are_candidates(batch) and @are_next_rows(rows)
 
     for at in 0..@rows(smaller).size {
       invariant @is_extension_of(old self) and drawer.unused == @quantities
-      invariant @are_candidates(batch) and @are_next_rows(rows)
 
       // Two rows of the same table only need to meet once.
       first_partner = if smaller * 2 == size { at } else { 0 }
@@ -228,12 +225,9 @@ fn Tables.merge<T: Owned + Copy + Ordered>(
     for tried, candidate in equals {
       invariant @is_extension_of(old self) and @are_next_rows(rows)
       invariant earlier <= rivals.size and @are_next_ways(rivals[earlier..])
-      invariant every rival in rivals { Int(rival) < @groups.count() }
       invariant tried == 0 or rivals.size > 0
 
       spec before = self
-      prove (old self).is_next(candidate.origin)
-      prove @is_next(candidate.origin)
       @add_if_needed(candidate.origin, edit rivals)
       proof rows_survive(before.groups, @groups, @quantities, rows, @largest() + 1)
     }

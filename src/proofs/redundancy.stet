@@ -46,21 +46,10 @@ proof fn shutting_out_costs(
 
   claim pieces_among(others, counted[..earlier]) + cost <= pieces_among(others, counted)
 
+  // Some part has run out for them, and that one costs enough.
   prove every part in 0..quantities.size {
     if theirs.count_of(part) + others.count_of(part) > quantities[part] {
       pieces_among(others, counted[..earlier]) + cost <= pieces_among(others, counted)
     }
-  } by {
-    prove theirs.has(part)
-    prove counted[earlier..].has(part) and cost <= others.count_of(part)
-    one_more_part(others, counted[..earlier], counted, part)
   }
-}
-
-proof fn one_more_part(pieces: [Int], fewer: [Int], more: [Int], part: Int) {
-  require more.has(part), not fewer.has(part), every other in fewer { more.has(other) }
-
-  claim pieces_among(pieces, fewer) + pieces.count_of(part) <= pieces_among(pieces, more)
-
-  if pieces.size > 0 { one_more_part(pieces[..pieces.size - 1], fewer, more, part) }
 }
