@@ -92,7 +92,6 @@ fn Search.fill(edit self, size: Int) fails NotANumber {
   for smaller in 1..=size / 2 {
     for row in tables.rows(smaller) {
       @choices.push(row.ways)
-
       prove @parts_left() == size - smaller
 
       // allow(may-not-terminate): each step leaves fewer parts to place.
@@ -133,16 +132,15 @@ fn Search.fill_from(edit self, rows: [Row<T>]) fails NotANumber {
 
   if not @keeps_order() {
     for row in rows { _ = @offer(row) }
-
     return
   }
 
-  // The outcomes only get farther on each side of where they cross the target. So walk out from
-  // there both ways, past any rows that have no outcome or aren't in stock.
   prove if @wants_one_part() and rows.size > 0 {
     @outcome(rows[0].value) is not none and @outcome(rows[rows.size - 1].value) is not none
   }
 
+  // The outcomes only get farther on each side of where they cross the target. So walk out from
+  // there both ways, past any rows that have no outcome or aren't in stock.
   found = crossing.find(rows.size, @goal.target, at => @outcome(rows[at].value)) else return
   for done, row in rows[found.at..found.end] {
     invariant if (old self).wants_one_part() and done > 0 { @to_beat is not none }
@@ -164,7 +162,8 @@ fn Search.keeps_order(self) -> Bool {
 }
 
 // Completes the steps with a row, and keeps that if it's the best so far and is in stock.
-fn Search.offer(edit self, row: Row<T>) -> Verdict fails NotANumber {
+// A search with no promises spends nearly all of its time here.
+inline fn Search.offer(edit self, row: Row<T>) -> Verdict fails NotANumber {
   from row
   proved require @is_ready(@steps.size, @parts_left())
   proved require row.ways.size > 0
@@ -186,10 +185,17 @@ fn Search.offer(edit self, row: Row<T>) -> Verdict fails NotANumber {
   if not @pick_ways_with(row) { return :passed_over }
 
   proof pick_size(@tables.groups, @choices + [row.ways], 0, @picked)
+  @keep_if_closer(@picked_expression())
+}
 
-  // Values that compare equal share a row, even if they behave differently, as 0.0 and -0.0 can.
-  // So the picked ways may make something other than the outcome, and it's that which counts.
-  recipe = recipe_for(@kit, @goal, @picked_expression()) else return :passed_over
+// Values that compare equal share a row, even if they behave differently, as 0.0 and -0.0 can. So
+// an expression may make something other than its row's outcome, and it's that which counts.
+fn Search.keep_if_closer(edit self, expression: Expression) -> Verdict fails NotANumber {
+  // With this, the check in `recipe_for` never panics.
+  proved require is_in_stock(@kit, expression)
+  proved require expression.leaves().size == @size
+
+  recipe = recipe_for(@kit, @goal, expression) else return :passed_over
   if not @is_closer(recipe.distance) { return :passed_over }
 
   @to_beat = recipe.distance
@@ -269,7 +275,6 @@ fn Search.pick_ways(edit self, done: Size = 0) -> Bool {
     }
 
     pieces = groups.pieces(way)
-
     if not @drawer.remove(pieces) { continue }
 
     @picked.truncate(done)
@@ -310,7 +315,6 @@ fn Search.picked_expression(self) -> Expression {
     pieces_from(@tables.groups, @picked, 0),
   )
 
-  // So the check in `recipe_for` never panics.
   claim is_in_stock(@kit, result)
   claim is_permutation(result.leaves(), pieces_from(@tables.groups, @picked, 0))
 
