@@ -129,3 +129,9 @@ test "a recipe that's closer, though less than it seemed, is listed with its rea
 test "a distance that only seems to be NaN is no reason to fail" {
   expect from_both_zeros(F64.infinity(), 7.0, target: F64.infinity()) == [0.0]
 }
+
+test "a failure says where the NaN is" {
+  expect "{NotANumber.part(3)}" == "the part at position 3 of the stock isn't a number"
+  expect "{NotANumber.target}" == "the target isn't a number"
+  expect "{NotANumber.distance}" == "the distance from a value to the target isn't a number"
+}

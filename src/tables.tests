@@ -46,3 +46,16 @@ test "with plenty in stock, a value is made in one way, from the fewest parts" {
   kit = kit_of([(1, 9), (2, 9), (3, 9)], [plus()])
   expect listing(kit, 2) == ["4 = 1 + 3", "5 = 2 + 3", "6 = 3 + 3"]
 }
+
+type Small = Int where 1 <= it <= 12
+type Stock = List<(Small, Bool)> where it.size <= 5
+
+// Only a stock of a real size fills a batch, and the model can't follow one that large.
+test "a table has the same values however it's split into batches" (stock: Stock) {
+  kit = kit_of(stock.map(((value, is_pair)) => (Int(value), 1 + Int(is_pair))), [plus(), minus()])
+  var whole = Tables<Int>.new(kit, max_parts: 3), split = Tables<Int>.new(kit, max_parts: 3)
+  for size in 2..=3 {
+    expect whole.grow(kit, none) and split.grow(kit, none, batch_size: 1)
+    expect split.rows(size).map(row => row.value) == whole.rows(size).map(row => row.value)
+  }
+}

@@ -112,3 +112,18 @@ test "a target that's made from all of the stock is hit exactly" (seed: u64) {
 test "a planted target is hit among products that are too large to square" {
   expect_planted_target_is_hit(14196808708683098480)
 }
+
+// Its gaps are scattered all through a table, and differ for each value that's held still.
+fn add_if_keyed(a: Int, b: Int) -> Int? {
+  if (a * a + 3 * b + a * b).floor_mod(7) < 3 { 2 * a + b } else { none }
+}
+
+test "a binary search goes on past the pairs that can't be joined" (seed: u64) {
+  var rng = random.new(seed)
+  kit = Kit<Int> {
+    stock: random_stock(edit rng, List.filled_by(100, at => at), kinds: 8, max_quantity: 2),
+    operations: [Operation { symbol: "keyed", apply: add_if_keyed, is_monotonic: true }],
+  }
+
+  expect_agreement(kit, near(rng.below(400)), 3)
+}
