@@ -63,11 +63,12 @@ An expression is `:part(position)` or `:join(operation, left, right)`, whose num
 the kit's two lists. Values and distances can be of any types that have `<`.
 
 An operation returns none for a pair that it can't join. It may be tried on values that the stock
-can't supply together, so use `checked_mul` and the like where an integer could overflow.
+can't supply together, so use `checked_mul` and the like where an integer could overflow. If your
+functions treat equal values differently, as `1.0 / x` does 0.0 and -0.0, the closest can be missed.
 
 ## Promises, and speed
 By default the search assumes nothing about your functions. Each promise makes it faster. A false
-one can make it miss the closest recipe, though what it lists still keeps the three rules below.
+one can make it miss the closest recipe, though what it lists still keeps the proved rules below.
 
 | Promise | What you vouch for |
 |-|-|
@@ -95,15 +96,34 @@ for more parts while each stays within `extra_table_size`, an optional last argu
 that's 250,000 entries by default.
 
 ## What's proved, checked and tested
-Three rules are checked on every call:
-- No recipe uses more of a part than is in stock.
-- Evaluating a recipe gives exactly its reported value. That value, its distance and its number of
-  parts are worked out afresh from the expression.
+**Proved of `closest`,** whether or not your promises are true:
+- No recipe uses more of a part than is in stock, or more than `max_parts` parts.
+- Following a recipe with your operations gives exactly its reported value, and so does `evaluate`.
+  Its distance and its number of parts are right too.
 - A recipe with more parts is listed only if it's strictly closer than every shorter one listed.
+- If there's a part in stock, and `max_parts` isn't 0, the list starts with a one-part recipe.
+- A NaN in the stock or the target is always refused. The only other failure is for something that
+  the stock can really make within `max_parts`, whose distance is NaN.
 
-It's proved that `closest` never returns a list that breaks one of them, so a bug in the search
-would panic instead. The proofs are checked for the types and functions in demo/ and bench/.
+The second and third are **checked on every call.** The search works out each promising recipe
+afresh from its expression, and passes over one that turns out no closer. It checks the stock again
+then too, and would panic, but it's proved that this check always passes.
 
-These are only tested: that the search finds the closest recipes and leaves none out, that it ends
-without a panic, and that `evaluate` and `format` read an expression rightly. The search is compared
-with a model that tries every expression, on random stocks, operations and goals.
+**That the recipes are the closest is only tested,** though these parts of it are proved:
+- The binary search leaves no value out. If the values are in order, it finds just where they cross
+  the target.
+- A table only drops a way to make a value if one that it keeps could stand in for it, whatever
+  other parts a recipe uses.
+- If the stock can supply one of the kept ways for each of a recipe's operands, all at once, the
+  search finds such a choice.
+
+The proofs stop there. It's only tested that every join that matters is tried, that the tables are
+sorted and merged rightly, that the search uses your promises rightly, and that it doesn't stop too
+soon. So is that it ends without a panic, and what `format` writes.
+
+The proofs are checked for `Int`, and for the types and functions in demo/ and bench/. To have one
+checked for yours, repeat its claim on a function of your own that calls `closest`.
+
+The tests in tests/ compare the search with a model that tries every expression, on small random
+stocks of whole numbers, of floats (with rounding, infinities and NaN), and of records such as gears.
+Others make false promises at random, or tell 0.0 from -0.0, and expect the first four rules above.

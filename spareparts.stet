@@ -21,7 +21,8 @@ pub type Recipe<T: Owned, D: Owned> = checked.Recipe<T, D>
 // is left out if it gets no closer than a smaller one, so the last recipe is the best of all.
 //
 // It needs tables for up to half of `max_parts`. Larger ones only save time, so it builds them
-// while each has at most `extra_table_size` entries. That never changes how close the answers are.
+// while each has at most `extra_table_size` entries. If your promises are true, that never changes
+// how close the answers are.
 pub fn closest<T: Owned + Copy + Ordered, D: Owned + Copy + Ordered>(
   kit: Kit<T>,
   goal: Goal<T, D>,
