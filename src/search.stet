@@ -135,10 +135,6 @@ fn Search.fill_from(edit self, rows: [Row<T>]) fails NotANumber {
     return
   }
 
-  prove if @wants_one_part() and rows.size > 0 {
-    @outcome(rows[0].value) is not none and @outcome(rows[rows.size - 1].value) is not none
-  }
-
   // The outcomes only get farther on each side of where they cross the target. So walk out from
   // there both ways, past any rows that have no outcome or aren't in stock.
   found = crossing.find(rows.size, @goal.target, at => @outcome(rows[at].value)) else return

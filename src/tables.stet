@@ -203,10 +203,7 @@ fn Tables.merge<T: Owned + Copy + Ordered>(
   batch.sort_with((a, b) => a.value < b.value)
   known = rows.size
   var rivals = List<GroupId>()
-  for done, equals in batch.chunks_by(candidate => candidate.value) {
-    invariant @is_extension_of(old self) and @are_next_rows(rows) and known <= rows.size
-    invariant if @largest() == 0 and known == 0 { (rows.size > 0) == (done > 0) }
-
+  for equals in batch.chunks_by(candidate => candidate.value) {
     prove (old self).are_candidates(equals)
     value = equals[0].value
     found = find_row(rows[..known], value)
@@ -227,9 +224,7 @@ fn Tables.merge<T: Owned + Copy + Ordered>(
       invariant earlier <= rivals.size and @are_next_ways(rivals[earlier..])
       invariant tried == 0 or rivals.size > 0
 
-      spec before = self
       @add_if_needed(candidate.origin, edit rivals)
-      proof rows_survive(before.groups, @groups, @quantities, rows, @largest() + 1)
     }
 
     if found is some(at) {

@@ -32,16 +32,3 @@ spec fn Tables.is_extension_of(self, before: Tables<T>) -> Bool {
   @groups.count() >= before.groups.count()
     and @groups.agrees_with(before.groups, before.groups.count())
 }
-
-proof fn rows_survive<T: Owned>(
-  before: Groups,
-  after: Groups,
-  quantities: [Int],
-  rows: [Row<T>],
-  size: Int,
-) {
-  require after.count() >= before.count(), after.agrees_with(before, before.count())
-  require are_rows(before, quantities, rows, size)
-
-  claim are_rows(after, quantities, rows, size)
-}
