@@ -61,6 +61,15 @@ test "an exact hit ends the search, however much is allowed" {
   expect answers(kit, 15, most) == ["5 = 5", "15 = 3 * 5"]
 }
 
+// Some of the first recipes of three parts hit the target, and there are billions more to try.
+test "an exact hit ends the search of its own number of parts too" {
+  unordered_plus = Operation { ..plus(), is_associative: false, is_monotonic: false }
+  stock = List.filled_by(2000, at => (10_000 * at * at + at, 3))
+  target = 2 * stock[1999].0 + stock[1].0
+  recipes = closest(kit_of(stock, [unordered_plus]), near(target), 3)
+  expect recipes.last()?.value == target
+}
+
 test "an associative operation makes long stacks affordable" {
   recipes = closest(kit_of([(2, 50), (6, 50), (14, 30)], [plus()]), near(481), 50)
   expect recipes.size == 40 and recipes[39].value == 480
