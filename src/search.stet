@@ -126,6 +126,9 @@ fn Search.fill_from(edit self, rows: [Row<T>]) fails NotANumber {
   proved require @is_ready(@steps.size, @parts_left())
   proved require are_rows(@tables.groups, @tables.quantities, rows, @parts_left())
 
+  // No table is searched after an exact hit.
+  proved require not @has_hit()
+
   claim if succeeds { @is_restored(old self) }
   claim if fails { fails :distance and can_meet_nan(@kit, @goal, @size) }
   claim if succeeds and (old self).wants_one_part() and rows.size > 0 { @to_beat is not none }
@@ -197,6 +200,11 @@ fn Search.keep_if_closer(edit self, expression: Expression) -> Verdict fails Not
   @to_beat = recipe.distance
   @best = recipe
   :kept
+}
+
+// The best recipe so far can't be beaten.
+fn Search.has_hit(self) -> Bool {
+  @best is some(recipe) and @goal.is_unbeatable(recipe.distance)
 }
 
 fn Search.is_closer(self, distance: D) -> Bool {
