@@ -76,9 +76,9 @@ pub fn best_of_size<T: Owned + Copy + Ordered, D: Owned + Copy + Ordered>(
   search.best
 }
 
-// Tries every way to complete the steps with `size` more parts.
+// Tries every way to complete the steps with `size` more parts, until one is an exact hit.
 fn Search.fill(edit self, size: Int) fails NotANumber {
-  proved require @is_ready(@steps.size, size)
+  proved require @is_ready(@steps.size, size) and not @has_hit()
 
   claim if succeeds { @is_restored(old self) }
   claim if fails { fails :distance and can_meet_nan(@kit, @goal, @size) }
@@ -97,13 +97,14 @@ fn Search.fill(edit self, size: Int) fails NotANumber {
       // allow(may-not-terminate): each step leaves fewer parts to place.
       if @pick_ways() { @join_to(row.value, smaller, size - smaller) }
       _ = @choices.pop()
+      if @has_hit() { return }
     }
   }
 }
 
 // Tries each join of `operand` with `rest` more parts.
 fn Search.join_to(edit self, operand: T, operand_size: Int, rest: Int) fails NotANumber {
-  proved require @is_ready(@steps.size + 1, rest)
+  proved require @is_ready(@steps.size + 1, rest) and not @has_hit()
 
   claim if succeeds { @is_restored(old self) }
   claim if fails { fails :distance and can_meet_nan(@kit, @goal, @size) }
@@ -113,6 +114,7 @@ fn Search.join_to(edit self, operand: T, operand_size: Int, rest: Int) fails Not
       @steps.push(Step { operation, operand, is_operand_left })
       @fill(rest)
       _ = @steps.pop()
+      if @has_hit() { return }
 
       // Operands of the same size each get their own turn on the left.
       if @kit.operations[operation].is_commutative or operand_size == rest { break }
