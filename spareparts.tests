@@ -75,6 +75,22 @@ test "an associative operation makes long stacks affordable" {
   expect recipes.size == 40 and recipes[39].value == 480
 }
 
+test "long stacks are affordable with no extra tables" {
+  recipes = closest(kit_of([(2, 50), (6, 50), (14, 30)], [plus()]), near(481), 50, 0)
+  expect recipes.size == 40 and recipes[39].value == 480
+}
+
+test "long stacks are affordable from one of each shim" {
+  shims = List.filled_by(20, at => (2 * at + 2, 1))
+  recipes = closest(kit_of(shims, [plus()]), near(401), 20)
+  expect recipes.size == 16 and recipes[15].value == 400
+}
+
+test "long stacks are affordable when equal washers are listed one by one" {
+  recipes = closest(kit_of(List.filled(20, (10, 1)), [plus()]), near(999), 20)
+  expect recipes.size == 20 and recipes[19].value == 200
+}
+
 test "the search ends when nothing new can be made, however much is allowed" {
   most = 1 << 56
   expect answers(kit_of([(3, most)], []), 15, most) == ["3 = 3"]
