@@ -1,0 +1,77 @@
+// Compares the package with a model of its own on long stacks, which the general model can't reach.
+// A search that tried every order or every choice of their pieces would run out of steps here.
+
+import random
+import spareparts { Goal, Kit, Operation }
+import /src/samples { near, plus }
+import ./model { expect_true_recipes, random_stock, to_list }
+import ./whole_numbers { random_goal }
+
+// Returns the distance of every stack, for each number of parts from 1 up. The order of a stack
+// doesn't matter, so each piece in turn is either put on top or left out.
+fn stack_distances(kit: Kit<Int>, goal: Goal<Int, Int>, max_parts: Int) -> List<List<Int>> {
+  var by_size = List.filled(max_parts, Set<Int>())
+  for part in kit.stock {
+    for _ in 0..part.quantity {
+      for at in reverse 1..max_parts {
+        taller = by_size[at - 1].filter_map(value => kit.operations[0].apply(value, part.value))
+        by_size[at].extend(taller)
+      }
+
+      by_size[0].add(part.value)
+    }
+  }
+
+  by_size.map(values => values.map(value => goal.distance(value, goal.target)))
+}
+
+fn expect_agreement(kit: Kit<Int>, goal: Goal<Int, Int>, max_parts: Int) {
+  expected = to_list(stack_distances(kit, goal, max_parts))
+  for extra_table_size in [0, 100, 1_000_000] {
+    recipes = spareparts.closest(kit, goal, max_parts, extra_table_size)
+    expect recipes.map(recipe => (recipe.part_count, recipe.distance)) == expected
+    expect_true_recipes(kit, goal, recipes)
+  }
+}
+
+fn add_if_it_fits(a: Int, b: Int) -> Int? {
+  if a >= 0 and b >= 0 and a + b <= 150 { a + b } else { none }
+}
+
+fn add_around_dial(a: Int, b: Int) -> Int? { (a + b).floor_mod(211) }
+fn toggle(a: Int, b: Int) -> Int? { a ^ b }
+
+// Each is commutative and associative. One has gaps, and two keep no order.
+fn all_operations() -> List<Operation<Int>> {
+  [
+    plus(),
+    Operation { ..plus(), apply: add_if_it_fits },
+    Operation { ..plus(), apply: add_around_dial, is_monotonic: false },
+    Operation { ..plus(), apply: toggle, is_monotonic: false },
+  ]
+}
+
+// A narrow spread makes many stacks equal, and lists some values twice.
+fn random_kit(edit rng: random.Rng, kinds: Int, max_quantity: Int) -> Kit<Int> {
+  least = [-5, 0, 1, 10][rng.below(4)]
+  values = List.filled_by([4, 12, 30][rng.below(3)], at => least + at)
+  Kit {
+    stock: random_stock(edit rng, values, kinds, max_quantity),
+    operations: [all_operations()[rng.below(4)]],
+  }
+}
+
+test "long stacks match the model, whether the parts are scarce or plentiful" (seed: u64) {
+  var rng = random.new(seed)
+  (kinds, max_quantity) = [(24, 1), (12, 3), (6, 8), (3, 40)][rng.below(4)]
+  kit = random_kit(edit rng, kinds, max_quantity)
+  expect_agreement(kit, random_goal(edit rng), 12 + rng.below(13))
+}
+
+// A stack that's lost from a table often matters to just one target.
+test "every value that can be stacked is made from the fewest parts" (seed: u64) {
+  var rng = random.new(seed)
+  kit = random_kit(edit rng, kinds: 3 + rng.below(4), max_quantity: 1 + rng.below(6))
+  max_parts = 4 + rng.below(7)
+  for _ in 0..20 { expect_agreement(kit, near(rng.below(120) - 10), max_parts) }
+}
