@@ -33,6 +33,11 @@ pub fn is_nan<T: Equal>(value: T) -> Bool { value != value }
 
 pub fn Kit.quantities(self) -> List<Int> { @stock.map(part => Int(part.quantity)) }
 
+// True if a recipe is just a stack of pieces, whose order and grouping make no difference.
+pub fn Kit.only_stacks(self) -> Bool {
+  @operations is [only] and only.is_commutative and only.is_associative
+}
+
 // The most pieces that one recipe can have.
 pub fn Kit.usable_pieces(self, max_parts: Size) -> Size {
   claim result == min(max_parts, @stock.sum(part => part.quantity))

@@ -89,7 +89,11 @@ fn Search.fill(edit self, size: Int) fails NotANumber {
   tables = @tables
   if size <= tables.largest() { return @fill_from(tables.rows(size)) }
 
+  // A stack can be split anywhere, so one split is enough. This one leaves the least to search.
+  stack_split = min(size - tables.largest(), size / 2)
   for smaller in 1..=size / 2 {
+    if @kit.only_stacks() and smaller != stack_split { continue }
+
     for row in tables.rows(smaller) {
       @choices.push(row.ways)
       prove @parts_left() == size - smaller
