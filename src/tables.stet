@@ -6,6 +6,7 @@ import ./drawer { Drawer, covers, covers_rest }
 import ./groups { GroupId, Groups, Origin }
 import ./kit { Kit }
 import ./redundancy { fit_together, is_redundant }
+import ./stacks { is_at_an_end, is_redundant_at_ends }
 
 // Equal results share a row. It may need several ways to make its value, since the rest of a
 // recipe can use up the parts of one.
@@ -16,6 +17,9 @@ pub type Tables<T: Owned> {
   pub readonly quantities: List<Int>,
   // The tables leave out ways that only a longer recipe than this could need.
   max_parts: Size,
+  // The kit only stacks, and a part can run out. The tables then leave out the joins that neither
+  // end of a stack could need.
+  keeps_only_ends: Bool,
   // by_size[0] is the table for one part.
   pub readonly by_size: List<List<Row<T>>>,
 }
@@ -57,7 +61,14 @@ pub fn Tables.new<T: Owned + Copy + Ordered>(kit: Kit<T>, max_parts: Size) -> Ta
   claim result.largest() == 1
   claim result.has_parts_of(kit) == kit.stock.any(part => part.quantity > 0)
 
-  var tables = Tables<T> { groups: Groups(), quantities: kit.quantities(), max_parts, by_size: [] }
+  var tables = Tables<T> {
+    groups: Groups(),
+    quantities: kit.quantities(),
+    max_parts,
+    keeps_only_ends: kit.only_stacks() and kit.stock.any(part => 0 < part.quantity < max_parts),
+    by_size: [],
+  }
+
   var batch = List<Candidate<T>>(), rows = List<Row<T>>()
   for position, part in kit.stock {
     invariant (batch.size > 0) == kit.stock[..position].any(it => it.quantity > 0)
@@ -212,7 +223,7 @@ fn Tables.merge<T: Owned + Copy + Ordered>(
     rivals.clear()
     for smaller in @by_size {
       invariant if @largest() == 0 { rivals.size == 0 }
-      invariant every rival in rivals { Int(rival) < @groups.count() }
+      invariant @are_in_stock(rivals)
 
       if find_row(smaller, value) is some(at) { rivals.extend(smaller[at].ways) }
     }
@@ -241,15 +252,18 @@ fn Tables.merge<T: Owned + Copy + Ordered>(
 // Adds a group to the ways of making one value, unless they can always stand in for it.
 fn Tables.add_if_needed(edit self, origin: Origin, edit ways: List<GroupId>) {
   proved require @is_next(origin)
-  proved require every way in ways { Int(way) < @groups.count() }
+  proved require @are_in_stock(ways)
 
   claim @is_extension_of(old self)
   claim (old ways).is_prefix_of(ways) and ways.size > 0 and @are_next_ways(ways[(old ways).size..])
 
-  // Whatever else a recipe uses beside that group, one of the ways is then in stock too.
+  // Whatever else a recipe uses beside that group, one of the ways is then in stock too. In a
+  // scarce stack, that goes for a group at either end.
   spec pieces = (old self).groups.contents_from(origin)
   claim every others: List<Int> {
-    if pieces.size + others.size <= @max_parts and fit_together(@quantities, pieces, others) {
+    if pieces.size + others.size <= @max_parts
+        and fit_together(@quantities, pieces, others)
+        and (is_at_an_end(pieces, others) or not @keeps_only_ends) {
       any kept in ways {
         fit_together(@quantities, @groups.contents(Int(kept)), others)
       }
@@ -258,11 +272,15 @@ fn Tables.add_if_needed(edit self, origin: Origin, edit ways: List<GroupId>) {
 
   way = @groups.add(origin)
   spare = @max_parts - @groups.pieces(way).size
-  if is_redundant(@groups, @quantities, way, ways, spare) {
-    @groups.truncate(@groups.count() - 1)
+
+  // A single part can be needed in the middle of a stack too.
+  is_unneeded = if @keeps_only_ends and origin is not :part(_) {
+    is_redundant_at_ends(@groups, @quantities, way, ways, spare)
   } else {
-    ways.push(way)
+    is_redundant(@groups, @quantities, way, ways, spare)
   }
+
+  if is_unneeded { @groups.truncate(@groups.count() - 1) } else { ways.push(way) }
 }
 
 fn find_row<T: Owned + Ordered>(rows: [Row<T>], value: T) -> Int? {

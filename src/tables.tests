@@ -47,6 +47,11 @@ test "with plenty in stock, a value is made in one way, from the fewest parts" {
   expect listing(kit, 2) == ["4 = 1 + 3", "5 = 2 + 3", "6 = 3 + 3"]
 }
 
+test "a scarce stack keeps the ways that end earliest and start latest, and none between" {
+  kit = kit_of([11, 16, 13, 14, 12, 15].map(value => (value, 1)), [plus()])
+  expect listing(kit, 2).has("27 = 11 + 16 = 12 + 15")
+}
+
 type Small = Int where 1 <= it <= 12
 type Stock = List<(Small, Bool)> where it.size <= 5
 

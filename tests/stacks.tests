@@ -3,7 +3,7 @@
 
 import random
 import spareparts { Goal, Kit, Operation }
-import /src/samples { near, plus }
+import /src/samples { kit_of, near, plus }
 import ./model { expect_true_recipes, random_stock, to_list }
 import ./whole_numbers { random_goal }
 
@@ -74,4 +74,15 @@ test "every value that can be stacked is made from the fewest parts" (seed: u64)
   kit = random_kit(edit rng, kinds: 3 + rng.below(4), max_quantity: 1 + rng.below(6))
   max_parts = 4 + rng.below(7)
   for _ in 0..20 { expect_agreement(kit, near(rng.below(120) - 10), max_parts) }
+}
+
+fn write_after(first: Int, second: Int) -> Int? { "{first}{second}".to_int() }
+
+test "pieces whose order matters aren't taken for a stack" (seed: u64) {
+  var rng = random.new(seed), pieces = List.filled_by(6, _ => [1, 2, 12, 21][rng.below(4)])
+  joining = Operation<Int> { symbol: "&", apply: write_after, is_associative: true }
+  kit = kit_of(pieces.map(piece => (piece, 1)), [joining])
+  rng.shuffle(edit pieces)
+  target = pieces.map(piece => "{piece}").join("").to_int() else panic("it has 12 digits at most")
+  expect spareparts.closest(kit, near(target), 6, each(0, 1_000_000)).last()?.value == target
 }

@@ -15,6 +15,12 @@ spec fn Tables.are_next_ways(self, ways: [GroupId]) -> Bool {
   are_ways(@groups, @quantities, ways, @by_size.size + 1)
 }
 
+spec fn Tables.are_in_stock(self, ways: [GroupId]) -> Bool {
+  every way in ways {
+    Int(way) < @groups.count() and covers(@quantities, @groups.contents(Int(way)))
+  }
+}
+
 spec fn Tables.are_next_rows(self, rows: [Row<T>]) -> Bool {
   are_rows(@groups, @quantities, rows, @by_size.size + 1)
 }
