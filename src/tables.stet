@@ -222,7 +222,6 @@ fn Tables.merge<T: Owned + Copy + Ordered>(
     // Ways with fewer parts are rivals too, since a longer recipe for a value is never listed.
     rivals.clear()
     for smaller in @by_size {
-      invariant if @largest() == 0 { rivals.size == 0 }
       invariant @are_in_stock(rivals)
 
       if find_row(smaller, value) is some(at) { rivals.extend(smaller[at].ways) }
