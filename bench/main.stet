@@ -59,7 +59,9 @@ fn main() {
   stacking = [Operation { ..operation("+", add), is_associative: true }]
   time("87 gauge blocks x 1", kit_of(blocks, 1, stacking), 238_763.4, 6)
   time("16 shims x 1", kit_of(List.filled_by(16, i => i + 1), 1, stacking), 110.4, 10)
+  time("32 shims x 1", kit_of(List.filled_by(32, i => i + 1), 1, stacking), 500.4, 32)
   time("8 spacers x 3", kit_of([10, 15, 25, 40, 80, 125, 200, 318], 3, stacking), 2001.4, 12)
+  time("5 spacers x 20", kit_of([10, 25, 80, 125, 318], 20, stacking), 9001.4, 60)
   time("5 spacers x 100", kit_of([10, 25, 80, 125, 318], 100, stacking), 30_001.4, 100)
 
   arithmetic = [
