@@ -7,6 +7,18 @@
   Is that trade acceptable?
 - SPEC.md doesn't say how many parts a recipe may have. The work grows exponentially with that
   number, so the caller has to give one.
+- Should the search check the stock before it calls the caller's functions? It doesn't, which is
+  several times faster. But a function that's safe for all that the stock can make may then panic,
+  as a distance that divides by the value does with one 3, one 7 and subtraction.
+- Is it acceptable to miss the closest when a function tells 0.0 from -0.0? From 0.0, -0.0 and -1.0,
+  `atan2` gets no nearer to -3.14 than -1.57, though `atan2(-0.0, -1.0)` is -3.1416. To find that,
+  the caller would have to say which values are really the same, or the tables couldn't merge any.
+- Should equal entries in the stock be pooled? They aren't, so ten parts from three values of
+  resistor take 0.15 s as three entries, and over three minutes as thirty. Pooling would need a
+  further step, to share each recipe's pieces out among the entries again.
+- Do large sets of gears matter? Six out of 40 take two minutes, since the search can't tell that a
+  loose gear never joins a train. To skip those, a caller would have to say which kinds of value an
+  operation takes.
 
 ## Rules that must always hold
 1. No recipe uses more of a part than I have in stock.

@@ -62,9 +62,11 @@ that picks a lathe's gears, with values of its own type.
 An expression is `:part(position)` or `:join(operation, left, right)`, whose numbers are positions in
 the kit's two lists. Values and distances can be of any types that have `<`.
 
-An operation returns none for a pair that it can't join. It may be tried on values that the stock
-can't supply together, so use `checked_mul` and the like where an integer could overflow. If your
-functions treat equal values differently, as `1.0 / x` does 0.0 and -0.0, the closest can be missed.
+An operation returns none for a pair that it can't join. Your operations and your distance may be
+tried on values that the stock can't make, such as `3 - 3` when there's only one 3. So use
+`checked_mul` and the like where an integer could overflow, and don't divide by one that could be 0.
+If your functions treat equal values differently, as `1.0 / x` does 0.0 and -0.0, the closest can be
+missed.
 
 ## Promises, and speed
 By default the search assumes nothing about your functions. Each promise makes it faster. A false
@@ -73,7 +75,7 @@ one can make it miss the closest recipe, though what it lists still keeps the pr
 | Promise | What you vouch for |
 |-|-|
 | An operation's `is_commutative` | `a op b` is the same as `b op a`. |
-| An operation's `is_associative` | `(a op b) op c` is the same as `a op (b op c)`. It helps long stacks of spacers. Rounding makes it false of most floats, so use whole numbers. |
+| An operation's `is_associative` | `(a op b) op c` is the same as `a op (b op c)`. It helps long stacks of spacers, above all if it's the only operation and is commutative too. Rounding makes it false of most floats, so use whole numbers. |
 | An operation's `is_monotonic` | With either value held still, the results only rise or only fall as the other grows. That's true of `+`, `-` and `*`, and of `/` by a positive number, but not of `(a - b).abs()`. |
 | The goal's `is_monotonic` | The distance never shrinks as a value moves away from the target. The search then stops at an exact hit. |
 
@@ -88,12 +90,19 @@ bench/main.stet, on one core, with targets that can't be hit exactly. None took 
 | 144 resistors, 10 of each | series, parallel | 5 | 4 s |
 | 72 resistors, 10 of each | series, parallel | 6 | 19 s |
 | 10 resistors, one of each | series, parallel | 8 | 0.3 s |
-| 87 gauge blocks, one of each | stacking | 6 | 2 s |
-| 5 spacers, 100 of each | stacking | 100 | 0.5 s |
+| 87 gauge blocks, one of each | stacking | 6 | 0.2 s |
+| 32 shims, one of each | stacking | 32 | 0.06 s |
+| 5 spacers, 20 of each | stacking | 60 | 0.2 s |
+| 5 spacers, 100 of each | stacking | 100 | 0.2 s |
 
 It keeps tables of what up to half of `max_parts` can make, however large they get. It adds tables
 for more parts while each stays within `extra_table_size`, an optional last argument of `closest`
 that's 250,000 entries by default.
+
+Two things can turn seconds into minutes:
+- **Listing equal parts one by one.** Give them as one `Part` with a quantity.
+- **Operations that refuse most pairs,** as in demo/gears.stet, since the search steps over those
+  one at a time. Six gears out of 40 take two minutes, or 18 s if `extra_table_size` is a million.
 
 ## What's proved, checked and tested
 **Proved of `closest`,** whether or not your promises are true:
@@ -113,17 +122,20 @@ then too, and would panic, but it's proved that this check always passes.
 - The binary search leaves no value out. If the values are in order, it finds just where they cross
   the target.
 - A table only drops a way to make a value if one that it keeps could stand in for it, whatever
-  other parts a recipe uses.
+  other parts a recipe uses. If your only operation is commutative and associative, that's proved
+  just for a way at either end of a stack that's sorted by position in the stock.
 - If the stock can supply one of the kept ways for each of a recipe's operands, all at once, the
   search finds such a choice.
 
 The proofs stop there. It's only tested that every join that matters is tried, that the tables are
-sorted and merged rightly, that the search uses your promises rightly, and that it doesn't stop too
-soon. So is that it ends without a panic, and what `format` writes.
+sorted and merged rightly, that the ends of a stack are all that it needs, that the search uses your
+promises rightly, and that it doesn't stop too soon. So is that it ends without a panic, and what
+`format` writes.
 
 The proofs are checked for `Int`, and for the types and functions in demo/ and bench/. To have one
 checked for yours, repeat its claim on a function of your own that calls `closest`.
 
 The tests in tests/ compare the search with a model that tries every expression, on small random
 stocks of whole numbers, of floats (with rounding, infinities and NaN), and of records such as gears.
-Others make false promises at random, or tell 0.0 from -0.0, and expect the first four rules above.
+Stacks of up to 24 parts are compared with a model of their own.
+Other tests make false promises at random, or tell 0.0 from -0.0, and expect the first four rules above.

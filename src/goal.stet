@@ -3,7 +3,8 @@ import ./kit { is_nan }
 // What to aim for. D is the type of a distance, where less is closer.
 pub data Goal<T: Owned, D: Owned> {
   target: T,
-  // Takes a value and then the target.
+  // Takes a value and then the target. Like an operation, it may be tried on a value that the stock
+  // can't make, which may be the target itself.
   distance: fn(T, T) -> D,
   // Promises that the distance never shrinks as a value moves away from the target, up or down.
   // The two sides needn't be measured alike.
