@@ -80,10 +80,6 @@ pub fn closest<T: Owned + Copy + Ordered, D: Owned + Copy + Ordered>(
   longest = kit.usable_pieces(max_parts)
   if longest == 0 { return [] }
 
-  // A table that's one part short of a recipe costs more to build than a binary search would save.
-  can_bisect = goal.is_monotonic and kit.operations.all(operation => operation.is_monotonic)
-  shortfall = if can_bisect { 2 } else { 1 }
-
   var tables = building.Tables<T>.new(kit, longest), has_room = true, recipes = List<Recipe<T, D>>()
   for size in 1..=longest {
     invariant every recipe in recipes {
@@ -97,7 +93,7 @@ pub fn closest<T: Owned + Copy + Ordered, D: Owned + Copy + Ordered>(
     }
 
     if tables.largest() < size / 2 { _ = tables.grow(kit, max_groups: none) }
-    if has_room and tables.largest() < size - shortfall {
+    if has_room and tables.largest() < search.most_useful_table(kit, goal, size) {
       has_room = tables.grow(kit, extra_table_size)
     }
 

@@ -2,6 +2,7 @@
 
 import ./goal { Goal }
 import ./kit { Kit, Operation, Part }
+import ./need { Need }
 
 fn add(a: Int, b: Int) -> Int? { a + b }
 fn subtract(a: Int, b: Int) -> Int? { a - b }
@@ -46,3 +47,7 @@ pub fn kit_of<T: Owned + Copy>(stock: [(T, Int)], take operations: List<Operatio
 fn gap(value: Int, target: Int) -> Int { (value - target).abs() }
 
 pub fn near(target: Int) -> Goal<Int, Int> { Goal { target, distance: gap, is_monotonic: true } }
+
+pub fn need_of(target: Int, tolerance: Int, max_parts: Size) -> Need<Int, Int> {
+  Need { goal: near(target), max_parts, tolerance }
+}

@@ -1,0 +1,31 @@
+import ./samples { kit_of, need_of, plus, times }
+
+const most = 1 << 56
+
+fn outcome(kit: Kit<Int>, need: Need<Int, Int>, size: Size) -> Text {
+  match need.attempt(kit, size, extra_table_size: each(0, 1000)) {
+    :met(recipe) => kit.format(recipe.expression)
+    :try_longer => "try longer"
+    :hopeless => "hopeless"
+  }
+}
+
+test "a need is met by the closest recipe, if that's within its tolerance" {
+  kit = kit_of([(10, 1), (20, 1), (23, 1)], [plus()])
+  expect outcome(kit, need_of(32, tolerance: 2, max_parts: 3), 1) == "try longer"
+  expect outcome(kit, need_of(32, tolerance: 2, max_parts: 3), 2) == "10 + 23"
+  expect outcome(kit, need_of(32, tolerance: 1, max_parts: 3), 2) == "10 + 23"
+  expect outcome(kit, need_of(32, tolerance: 0, max_parts: 3), 2) == "try longer"
+}
+
+test "a need is hopeless at its limit, or at the end of the stock" {
+  kit = kit_of([(10, 3)], [plus()])
+  expect outcome(kit, need_of(10, tolerance: 0, max_parts: 0), 1) == "hopeless"
+  expect outcome(kit, need_of(30, tolerance: 0, max_parts: 2), 2) == "hopeless"
+  expect outcome(kit, need_of(40, tolerance: 0, max_parts: most), 3) == "hopeless"
+}
+
+test "a need is hopeless if an exact hit doesn't meet it, or nothing new can be made" {
+  expect outcome(kit_of([(5, most)], [plus()]), need_of(5, -1, most), 1) == "hopeless"
+  expect outcome(kit_of([(1, most)], [times()]), need_of(5, 0, most), 4) == "hopeless"
+}
