@@ -5,6 +5,9 @@ pub module
 import ./src/expression as expressions
 import ./src/goal as goals
 import ./src/kit as kits
+import ./src/need as wanted
+import ./src/plan as plans
+import ./src/planner
 import ./src/recipe as checked
 import ./src/search
 import ./src/tables as building
@@ -12,9 +15,13 @@ import ./src/tables as building
 pub type Expression = expressions.Expression
 pub type Goal<T: Owned, D: Owned> = goals.Goal<T, D>
 pub type Kit<T: Owned> = kits.Kit<T>
+pub type Need<T: Owned, D: Owned> = wanted.Need<T, D>
+pub type NoPlan = plans.NoPlan
 pub type NotANumber = goals.NotANumber
 pub type Operation<T: Owned> = kits.Operation<T>
 pub type Part<T: Owned> = kits.Part<T>
+pub type Pick = plans.Pick
+pub type Plan<T: Owned, D: Owned> = plans.Plan<T, D>
 pub type Recipe<T: Owned, D: Owned> = checked.Recipe<T, D>
 
 // Returns the closest recipe for each number of parts up to `max_parts`, shortest first. A number
@@ -107,4 +114,22 @@ pub fn closest<T: Owned + Copy + Ordered, D: Owned + Copy + Ordered>(
   }
 
   recipes
+}
+
+// Returns a recipe for each need, such that all can be built at once from the fewest parts in
+// total. Among such plans, the first need is as close as it can be, then the second, and so on.
+//
+// `extra_table_size` is as for `closest`.
+pub fn plan<T: Owned + Copy + Ordered, D: Owned + Copy + Ordered>(
+  kit: Kit<T>,
+  needs: [Need<T, D>],
+  extra_table_size: Size = 250_000,
+) -> Plan<T, D> fails NoPlan {
+  if kit.stock.find_where(part => kits.is_nan(part.value)) is some(at) { fail :nan_part(at) }
+  for at, need in needs {
+    if kits.is_nan(need.goal.target) { fail :nan_target(at) }
+    if kits.is_nan(need.tolerance) { fail :nan_tolerance(at) }
+  }
+
+  plans.plan_for(kit, needs, planner.best_expressions(kit, needs, extra_table_size))
 }

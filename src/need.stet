@@ -9,13 +9,13 @@ import ./tables { Tables }
 // A recipe meets it if it has at most `max_parts` parts, and its distance is at most `tolerance`.
 pub data Need<T: Owned, D: Owned> { goal: Goal<T, D>, max_parts: Size, tolerance: D }
 
-pub type Attempt<T: Owned, D: Owned> = met(Recipe<T, D>) | try_longer | hopeless
+internal type Attempt<T: Owned, D: Owned> = met(Recipe<T, D>) | try_longer | hopeless
 
 // Looks for the closest recipe of `size` parts that meets the need, given that no shorter one does.
 //
 // The tables are made for just that size. Any that were made for the need's limit would keep more
 // ways the more generous it was.
-pub fn Need.attempt<T: Owned + Copy + Ordered, D: Owned + Copy + Ordered>(
+internal fn Need.attempt<T: Owned + Copy + Ordered, D: Owned + Copy + Ordered>(
   self,
   kit: Kit<T>,
   size: Size,

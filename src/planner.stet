@@ -1,0 +1,168 @@
+// Shares one stock among the needs of a job.
+//
+// The last need and those before it are first solved apart, as if each side had the stock to
+// itself. If the two answers fit together, nothing is better. If a part runs short, then either the
+// last need takes less of it, or the others have to leave it that much, and both are tried.
+//
+// The work is done in steps, each of which tries one more number of parts. So a long recipe isn't
+// looked for while shorter ones might still do.
+
+import ./expression { Expression }
+import ./kit { Kit }
+import ./need { Need }
+import ./plan { NoPlan }
+import ./solution { Progress, Solution }
+
+// One need, by its position, or that many needs from the start of the job.
+type Task = one(Size) | first(Size)
+
+// A task, and how many of each part it may use.
+type Problem<T: Owned, D: Owned> { task: Task, stock: List<Int>, progress: Progress<T, D> }
+
+type ProblemId = index of Planner.problems
+
+// One way to divide a stock between a need and all those before it. Both may be allowed one piece.
+type Division {
+  need: Size,
+  stock: [Int],
+  for_need: List<Int>,
+  // What they aren't allowed is reserved, and the need is taken to use all of that.
+  for_earlier: List<Int>,
+}
+
+type Planner<T: Owned + Copy + Ordered, D: Owned + Copy + Ordered> {
+  kit: read Kit<T>,
+  needs: [Need<T, D>],
+  extra_table_size: Size,
+  problems: List<Problem<T, D>> = [],
+  ids: Map<(Task, List<Int>), ProblemId> = Map(),
+}
+
+// Returns an expression for each need.
+pub fn best_expressions<T: Owned + Copy + Ordered, D: Owned + Copy + Ordered>(
+  kit: Kit<T>,
+  needs: [Need<T, D>],
+  extra_table_size: Size,
+) -> List<Expression> fails NoPlan {
+  var planner = Planner<T, D> { kit, needs, extra_table_size }
+  for at in 0..needs.size { _ = planner.solve(:one(at)) else fail :out_of_reach(at) }
+
+  var best = Frozen.of(Solution<T, D>.empty(kit.stock.size))
+  for at in 0..needs.size {
+    best = planner.solve(:first(at + 1)) else fail :runs_short(at)
+  }
+
+  best.recipes.map(recipe => recipe.expression)
+}
+
+// Returns none if the task can't be done with the whole stock.
+fn Planner.solve(edit self, task: Task) -> Frozen<Solution<T, D>>? fails NoPlan {
+  id = @problem(task, @kit.quantities(), least: 1)
+  while @problems[id].progress is :at_least(_) { @advance(id) }
+  if @problems[id].progress is :solved(solution) { solution } else { none }
+}
+
+// Finds a problem, or adds it. It's known to take at least `least` parts, if it has any needs.
+fn Planner.problem(edit self, task: Task, stock: [Int], least: Int) -> ProblemId {
+  key = (task, copy stock)
+  if @ids.get(key) is some(id) { return id }
+
+  progress: Progress<T, D> = if task is :first(0) {
+    :solved(Frozen.of(Solution<T, D>.empty(stock.size)))
+  } else {
+    :at_least(least)
+  }
+
+  id = ProblemId(@problems.size)
+  @problems.push(Problem { task, stock, progress })
+  @ids[key] = id
+  id
+}
+
+// Returns a problem whose progress is also true of doing the task with only `stock`. It starts from
+// the whole stock, and only counts a shortage that gets in the way of a solution. So one problem
+// serves for all the stocks that differ in parts that don't matter to it.
+fn Planner.look_up(edit self, task: Task, stock: [Int]) -> ProblemId {
+  var allowed = @kit.quantities(), least = 1
+  loop {
+    id = @problem(task, allowed, least)
+    :solved(solution) = @problems[id].progress else return id
+    part = solution.shortage(stock) else return id
+    allowed[part] = stock[part]
+    least = solution.part_count
+  }
+}
+
+// Tries the fewest parts that haven't been ruled out. That settles the problem, or rules those out.
+fn Planner.advance(edit self, id: ProblemId) fails NoPlan {
+  :at_least(size) = @problems[id].progress else return
+  stock = copy @problems[id].stock
+  var best: Progress<T, D> = :impossible
+  match @problems[id].task {
+    :one(need) => best = @attempt(need, stock, size)
+    :first(_) if size > stock.sum(quantity => min(quantity, size)) => {}
+    :first(count) => {
+      whole = Division { need: count - 1, stock, for_need: stock, for_earlier: stock }
+
+      // allow(may-not-terminate): the problems that it advances in turn have fewer needs.
+      @divide(whole, size, edit best)
+    }
+  }
+
+  @problems[id].progress = best
+}
+
+fn Planner.attempt(self, need: Size, stock: [Int], size: Int) -> Progress<T, D> fails NoPlan {
+  var kit = copy @kit
+  for part, quantity in stock { kit.stock[part].quantity = quantity }
+  attempt = @needs[need].attempt(kit, size, @extra_table_size) catch _ { fail :nan_distance(need) }
+  match attempt {
+    :met(recipe) => :solved(Frozen.of(Solution<T, D>.of(recipe, stock.size)))
+    :try_longer => :at_least(size + 1)
+    :hopeless => :impossible
+  }
+}
+
+// Improves on `best` with the best solution of `size` parts that keeps to the division. If there's
+// none, it does so with the next number of parts that's worth trying.
+fn Planner.divide(edit self, division: Division, size: Int, edit best: Progress<T, D>)
+    fails NoPlan {
+  apart = @solve_apart(division, size)
+  if not apart.is_better_than(best) { return }
+
+  if apart is :solved(both) and both.shortage(division.stock) is some(part) {
+    taken = both.recipes[division.need].expression.pieces().count(piece => piece == part)
+    var giving_up = copy division, keeping = copy division
+    giving_up.for_need[part] = taken - 1
+    keeping.for_earlier[part] = division.stock[part] - taken
+    @divide(giving_up, size, edit best)
+    @divide(keeping, size, edit best)
+  } else {
+    best = apart
+  }
+}
+
+// Solves each side of a division by itself, but stops once they take more than `size` parts in all.
+fn Planner.solve_apart(edit self, division: Division, size: Int) -> Progress<T, D> fails NoPlan {
+  var reserved = 0
+  for part, quantity in division.stock { reserved += quantity - division.for_earlier[part] }
+  if reserved > @needs[division.need].max_parts { return :impossible }
+
+  loop {
+    ours = @look_up(:one(division.need), division.for_need)
+    theirs = @look_up(:first(division.need), division.for_earlier)
+    our_least = @problems[ours].progress.least() else return :impossible
+    their_least = @problems[theirs].progress.least() else return :impossible
+    least = max(our_least, reserved) + their_least
+    if least > size { return :at_least(least) }
+
+    if @problems[ours].progress is :solved(last)
+        and @problems[theirs].progress is :solved(earlier) {
+      return :solved(Frozen.of(earlier.followed_by(last)))
+    }
+
+    // Both sides take a step, since one may go on for ever where the other soon proves impossible.
+    @advance(ours)
+    if @problems[ours].progress is not :impossible { @advance(theirs) }
+  }
+}

@@ -1,0 +1,117 @@
+// Jobs whose plans were worked out by hand.
+
+import spareparts { Goal, Kit, Need, Operation, Pick, Plan }
+import /src/samples { kit_of, need_of, plus }
+
+const nan = 0.0 / 0.0
+
+fn one_of_each(values: [Int]) -> Kit<Int> { kit_of(values.map(value => (value, 1)), [plus()]) }
+
+fn written<T: Owned + Shown, D: Owned>(plan: Plan<T, D>) -> List<Text> {
+  plan.recipes.map(recipe => plan.left.format(recipe.expression))
+}
+
+fn left<T: Owned, D: Owned>(plan: Plan<T, D>) -> List<Int> {
+  plan.left.stock.map(part => Int(part.quantity))
+}
+
+test "an early need leaves the parts that a later one can't do without" {
+  plan = spareparts.plan(one_of_each([2, 3, 5, 7]), [need_of(5, 0, 2), need_of(12, 0, 2)])
+  expect written(plan) == ["2 + 3", "5 + 7"]
+  expect left(plan) == [0, 0, 0, 0]
+}
+
+test "no needs give an empty plan" {
+  plan = spareparts.plan<Int, Int>(one_of_each([2, 3, 5, 7]), [])
+  expect plan.recipes.is_empty() and plan.picks.is_empty()
+  expect left(plan) == [1, 1, 1, 1]
+}
+
+test "fewer parts come before being closer" {
+  plan = spareparts.plan(one_of_each([4, 6, 10, 11]), [need_of(10, 1, 2), need_of(9, 1, 2)])
+  expect written(plan) == ["11", "10"]
+}
+
+test "the first need is the closest, even if it's the more tolerant" {
+  plan = spareparts.plan(one_of_each([10, 11]), [need_of(10, 2, 1), need_of(10, 1, 1)])
+  expect written(plan) == ["10", "11"]
+}
+
+test "the stock runs short at the first need that can't join those before it" {
+  needs = [5, 12, 7, 2].map(target => need_of(target, 0, 2))
+  expect spareparts.plan(one_of_each([2, 3, 5, 7]), needs) fails :runs_short(2)
+}
+
+test "a need that's out of reach is reported before the stock running short" {
+  kit = one_of_each([2, 3, 5, 7])
+  expect spareparts.plan(kit, [
+    need_of(7, 0, 1),
+    need_of(7, 0, 1),
+    need_of(15, 0, 2),
+  ]) fails :out_of_reach(2)
+  expect spareparts.plan(kit, [need_of(7, 0, 0)]) fails :out_of_reach(0)
+}
+
+fn series(a: F64, b: F64) -> F64? { a + b }
+fn parallel(a: F64, b: F64) -> F64? { 1.0 / (1.0 / a + 1.0 / b) }
+fn error_ppm(ohms: F64, target: F64) -> F64 { ((ohms / target - 1.0).abs() * 1e6).round() }
+
+fn resistors(stock: [(F64, Int)]) -> Kit<F64> {
+  kit_of(stock, [
+    Operation { symbol: "+", apply: series, is_commutative: true, is_monotonic: true },
+    Operation { symbol: "||", apply: parallel, is_commutative: true, is_monotonic: true },
+  ])
+}
+
+fn ohms(target: F64, tolerance: F64, max_parts: Size) -> Need<F64, F64> {
+  Need { goal: Goal { target, distance: error_ppm, is_monotonic: true }, max_parts, tolerance }
+}
+
+fn drawer() -> Kit<F64> {
+  resistors([(100.0, 2), (470.0, 3), (1000.0, 1), (2200.0, 2)])
+}
+
+test "a distance that's equal to the tolerance meets the need" {
+  expect written(spareparts.plan(drawer(), [ohms(1234.0, 810.0, 6)])) == ["1000 + (470 || 470)"]
+  plan = spareparts.plan(drawer(), [ohms(1234.0, 809.0, 6)])
+  expect plan.recipes.map(recipe => (recipe.part_count, recipe.distance)) == [(6, 8.0)]
+}
+
+test "a plan has a pick list, and leaves a kit for the next job" {
+  plan = spareparts.plan(drawer(), [ohms(1234.0, 10_000.0, 4), ohms(1100.0, 0.0, 4)])
+  expect written(plan) == ["1000 + (470 || 470)", "2200 || 2200"]
+  expect plan.picks
+    == [(1, 2), (2, 1), (3, 2)].map(((position, quantity)) => Pick { position, quantity })
+  expect left(plan) == [2, 1, 0, 0]
+  expect written(spareparts.plan(plan.left, [ohms(520.0, 0.0, 4)])) == ["470 + (100 || 100)"]
+  expect spareparts.plan(plan.left, [ohms(1000.0, 0.0, 4)]) fails :out_of_reach(0)
+}
+
+fn gap(value: F64, target: F64) -> F64 { (value - target).abs() }
+
+fn length(target: F64, tolerance: F64) -> Need<F64, F64> {
+  Need { goal: Goal { target, distance: gap }, max_parts: 2, tolerance }
+}
+
+fn floats(values: [F64]) -> Kit<F64> {
+  kit_of(values.map(value => (value, 1)), [Operation { symbol: "+", apply: series }])
+}
+
+test "a NaN in a need is reported before one that's out of reach" {
+  kit = floats([2.0, 3.0, 5.0, 7.0])
+  expect spareparts.plan(kit, [length(100.0, 0.0), length(5.0, nan)]) fails :nan_tolerance(1)
+  expect spareparts.plan(kit, [length(100.0, 0.0), length(nan, nan)]) fails :nan_target(1)
+  expect spareparts.plan(kit, [length(5.0, nan), length(nan, 0.0)]) fails :nan_tolerance(0)
+}
+
+test "a NaN in the stock is reported first, even with no needs" {
+  expect spareparts.plan(floats([2.0, nan]), [length(nan, 0.0)]) fails :nan_part(1)
+  expect spareparts.plan<F64, F64>(floats([2.0, nan]), []) fails :nan_part(1)
+}
+
+test "a NaN distance is refused, and names its need" {
+  kit = floats([2.0, F64.infinity()])
+  expect spareparts.plan(kit, [length(2.0, 0.0), length(F64.infinity(), 0.0)]) fails :nan_distance(
+    1
+  )
+}
