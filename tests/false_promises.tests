@@ -2,9 +2,10 @@
 // the other rules still have to hold.
 
 import random
-import spareparts { Goal, Kit, Operation }
+import spareparts { Goal, Kit, Need, Operation }
 import ./floats
 import ./model { Spelled, expect_true_recipes, random_stock, some_of }
+import ./plans { expect_true_plan, random_needs }
 import ./whole_numbers
 
 // Makes most promises, whether or not they're true.
@@ -51,6 +52,15 @@ test "false promises about floats keep the other rules" (seed: u64) {
   expect_other_rules(kit, goal, 1 + rng.below(6))
 }
 
+test "false promises can't make a plan overdraw the stock or miss a need" (seed: u64) {
+  var rng = random.new(seed)
+  var kit = whole_numbers.random_kit(edit rng, kinds: 5, max_quantity: 3, operation_count: 2)
+  var needs = random_needs(edit rng, kit, count: 3, max_parts: 3, whole_numbers.random_goal)
+  for edit need in needs { overpromise(edit rng, edit kit, edit need.goal) }
+  plan = spareparts.plan(kit, needs) catch :out_of_reach(_) | :runs_short(_) { return }
+  expect_true_plan(kit, needs, plan)
+}
+
 fn multiply(a: F64, b: F64) -> F64? { a * b }
 fn divide(a: F64, b: F64) -> F64? { a / b }
 fn angle(y: F64, x: F64) -> F64? { y.atan2(x) }
@@ -82,4 +92,8 @@ test "functions that tell 0.0 from -0.0 keep the other rules" (seed: u64) {
   var goal = Goal<F64, F64> { target: F64(rng.below(9) - 4), distance: signed_gap }
   if rng.below(2) == 0 { overpromise(edit rng, edit kit, edit goal) }
   expect_other_rules(kit, goal, 1 + rng.below(5))
+
+  needs = List.filled(2, Need { goal, max_parts: 3, tolerance: F64(rng.below(4)) })
+  plan = spareparts.plan(kit, needs) catch :out_of_reach(_) | :runs_short(_) { return }
+  expect_true_plan(kit, needs, plan)
 }

@@ -4,7 +4,7 @@ import random
 import spareparts { Expression, Goal, Kit, Operation, Part, Recipe }
 
 // A value, and how many of each part went into it.
-data Made<T: Owned> { value: T, used: List<Int> }
+pub data Made<T: Owned> { value: T, used: List<Int> }
 
 // Two values are only taken to be the same if they're spelled alike, since `==` can't tell 0.0 from
 // -0.0.
@@ -26,6 +26,15 @@ pub fn all_distances<T: Owned + Copy + Equal + Spelled, D: Owned>(
   goal: Goal<T, D>,
   max_parts: Int,
 ) -> List<List<D>> {
+  all_made(kit, max_parts)
+    .map(of_size => of_size.map(made => goal.distance(made.value, goal.target)))
+}
+
+// Returns everything that can be built, for each number of parts from 1 up.
+pub fn all_made<T: Owned + Copy + Equal + Spelled>(
+  kit: Kit<T>,
+  max_parts: Int,
+) -> List<List<Made<T>>> {
   var by_size: List<Table<T>> = [Map()]
   for size in 1..=max_parts {
     var table: Table<T> = Map()
@@ -43,7 +52,7 @@ pub fn all_distances<T: Owned + Copy + Equal + Spelled, D: Owned>(
     by_size.push(table)
   }
 
-  by_size[1..].map(table => table.map((_, made) => goal.distance(made.value, goal.target)))
+  by_size[1..].map(table => table.values())
 }
 
 fn add<T: Owned + Copy + Spelled>(edit table: Table<T>, value: T, used: [Int]) {
