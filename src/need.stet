@@ -27,7 +27,9 @@ internal fn Need.attempt<T: Owned + Copy + Ordered, D: Owned + Copy + Ordered>(
   if size > longest { return :hopeless }
 
   var tables = half_tables(kit, size, max_parts: size)
-  while tables.largest() < search.most_useful_table(kit, @goal, size) {
+
+  // A stack is split in just one place, so larger tables would cost it more than they'd save.
+  while not kit.only_stacks() and tables.largest() < search.most_useful_table(kit, @goal, size) {
     if not tables.grow(kit, extra_table_size) { break }
   }
 

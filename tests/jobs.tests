@@ -2,6 +2,7 @@
 
 import spareparts { Goal, Kit, Need, Operation, Pick, Plan }
 import /src/samples { kit_of, need_of, plus }
+import ./plans { expect_true_plan }
 
 const nan = 0.0 / 0.0
 
@@ -114,4 +115,58 @@ test "a NaN distance is refused, and names its need" {
   expect spareparts.plan(kit, [length(2.0, 0.0), length(F64.infinity(), 0.0)]) fails :nan_distance(
     1
   )
+}
+
+fn gauge_blocks() -> Kit<Int> {
+  one_of_each(
+    List.filled_by(9, at => 1001 + at)
+      + List.filled_by(49, at => 1010 + 10 * at)
+      + List.filled_by(19, at => 500 + 500 * at)
+      + List.filled_by(10, at => 10_000 + 10_000 * at)
+  )
+}
+
+test "three stacks come from one set of gauge blocks" {
+  set_time_limit(120s)
+  needs = [68_315, 68_325, 68_335].map(target => need_of(target, 0, 6))
+  plan = spareparts.plan(gauge_blocks(), needs)
+  expect plan.picks.size == 16
+  expect_true_plan(gauge_blocks(), needs, plan)
+}
+
+const e24 = [
+  10, 11, 12, 13, 15, 16, 18, 20, 22, 24, 27, 30, 33, 36, 39, 43, 47, 51, 56, 62, 68, 75, 82, 91,
+]
+
+fn ten_of_each_resistor() -> Kit<F64> {
+  resistors(List.filled_by(144, at => (F64(e24[at % 24] * 10.pow(at / 24)), 10)))
+}
+
+const most = 1 << 56
+
+test "a ladder of eight resistances takes 22 parts, however generous its limits" {
+  max_parts = each(8, most)
+  needs = List.filled_by(8, at => ohms(F64(1234 << at), 100.0, max_parts))
+  plan = spareparts.plan(ten_of_each_resistor(), needs)
+  expect plan.recipes.sum(recipe => recipe.part_count) == 22
+  expect plan.recipes.map(recipe => recipe.distance) == [0.0, 0.0, 0.0, 0.0, 2.0, 0.0, 3.0, 21.0]
+}
+
+test "equal needs aren't tried in every order" {
+  plan = spareparts.plan(ten_of_each_resistor(), List.filled(30, ohms(1000.0, 0.0, most)))
+  expect plan.recipes.sum(recipe => recipe.part_count) == 50
+}
+
+// Without the 7, the search for an odd length would never end.
+test "a need isn't searched at length while another could give way" {
+  kit = kit_of([(7, 1), (10, most), (8, 1), (2, most)], [plus()])
+  (odd, either) = (need_of(17, 0, most), need_of(7, 1, most))
+  expect written(spareparts.plan(kit, [odd, either])) == ["7 + 10", "8"]
+  expect written(spareparts.plan(kit, [either, odd])) == ["8", "7 + 10"]
+}
+
+test "a shortage is found without searching a generous need at length" {
+  kit = kit_of([(7, 1), (10, most), (2, most)], [plus()])
+  (seven, even) = (need_of(7, 0, 1), need_of(22, 0, most))
+  expect spareparts.plan(kit, [even, seven, even, seven, even]) fails :runs_short(3)
 }
