@@ -30,10 +30,17 @@ type Division {
   for_earlier: List<Int>,
 }
 
+// A part that hasn't been short yet ranks above the rest, since it may show at once that the job is
+// impossible, where another would only ever lead to longer searches.
+const untried = Int.max_value()
+
 type Planner<T: Owned + Copy + Ordered, D: Owned + Copy + Ordered> {
   kit: read Kit<T>,
   needs: [Need<T, D>],
   extra_table_size: Size,
+  // For each part, how many searches have failed while it was short. The part with the most is
+  // settled first, as that rules out the most. Any order would give as good a plan.
+  setbacks: List<Int>,
   problems: List<Problem<T, D>> = [],
   ids: Map<(Task, List<Int>), ProblemId> = Map(),
 }
@@ -44,7 +51,8 @@ pub fn best_expressions<T: Owned + Copy + Ordered, D: Owned + Copy + Ordered>(
   needs: [Need<T, D>],
   extra_table_size: Size,
 ) -> List<Expression> fails NoPlan {
-  var planner = Planner<T, D> { kit, needs, extra_table_size }
+  setbacks = List.filled(kit.stock.size, untried)
+  var planner = Planner<T, D> { kit, needs, extra_table_size, setbacks }
   for at in 0..needs.size { _ = planner.solve(:one(at)) else fail :out_of_reach(at) }
 
   var best = Frozen.of(Solution<T, D>.empty(kit.stock.size))
@@ -87,7 +95,7 @@ fn Planner.look_up(edit self, task: Task, stock: [Int]) -> ProblemId {
   loop {
     id = @problem(task, allowed, least)
     :solved(solution) = @problems[id].progress else return id
-    part = solution.shortage(stock) else return id
+    part = solution.shortage(stock, @setbacks) else return id
     allowed[part] = stock[part]
     least = solution.part_count
   }
@@ -112,10 +120,16 @@ fn Planner.advance(edit self, id: ProblemId) fails NoPlan {
   @problems[id].progress = best
 }
 
-fn Planner.attempt(self, need: Size, stock: [Int], size: Int) -> Progress<T, D> fails NoPlan {
+fn Planner.attempt(edit self, need: Size, stock: [Int], size: Int) -> Progress<T, D> fails NoPlan {
   var kit = copy @kit
   for part, quantity in stock { kit.stock[part].quantity = quantity }
   attempt = @needs[need].attempt(kit, size, @extra_table_size) catch _ { fail :nan_distance(need) }
+  for part, quantity in stock {
+    if quantity == @kit.stock[part].quantity { continue }
+    if @setbacks[part] == untried { @setbacks[part] = 0 }
+    if attempt is not :met(_) { @setbacks[part] += 1 }
+  }
+
   match attempt {
     :met(recipe) => :solved(Frozen.of(Solution<T, D>.of(recipe, stock.size)))
     :try_longer => :at_least(size + 1)
@@ -130,7 +144,7 @@ fn Planner.divide(edit self, division: Division, size: Int, edit best: Progress<
   apart = @solve_apart(division, size)
   if not apart.is_better_than(best) { return }
 
-  if apart is :solved(both) and both.shortage(division.stock) is some(part) {
+  if apart is :solved(both) and both.shortage(division.stock, @setbacks) is some(part) {
     taken = both.recipes[division.need].expression.pieces().count(piece => piece == part)
     var giving_up = copy division, keeping = copy division
     giving_up.for_need[part] = taken - 1

@@ -32,13 +32,17 @@ pub fn Solution.followed_by(self, later: Solution<T, D>) -> Solution<T, D> {
   }
 }
 
-// Returns the first part that it uses more of than `stock` has.
-pub fn Solution.shortage(self, stock: [Int]) -> Size? {
+// Returns a part that it uses more of than `stock` has. If there are several, it's the one that
+// ranks highest.
+pub fn Solution.shortage(self, stock: [Int], ranks: [Int]) -> Size? {
+  var found: Size? = none
   for part, count in @used {
-    if count > stock[part] { return part }
+    if count <= stock[part] { continue }
+    if found is some(other) and ranks[other] >= ranks[part] { continue }
+    found = part
   }
 
-  none
+  found
 }
 
 // The fewest parts that it could take, or none if it's impossible.

@@ -170,3 +170,10 @@ test "a shortage is found without searching a generous need at length" {
   (seven, even) = (need_of(7, 0, 1), need_of(22, 0, most))
   expect spareparts.plan(kit, [even, seven, even, seven, even]) fails :runs_short(3)
 }
+
+// The last need is short of both the 7 and the 1000, and only the 1000 settles the matter.
+test "a shortage is found even if another would send a generous need on a long search" {
+  kit = kit_of([(7, 1), (10, most), (2, most), (1000, 1)], [plus()])
+  needs = [need_of(17, 0, most), need_of(1000, 0, 1), need_of(1007, 0, 2)]
+  expect spareparts.plan(kit, needs) fails :runs_short(2)
+}
