@@ -125,6 +125,33 @@ pub fn plan<T: Owned + Copy + Ordered, D: Owned + Copy + Ordered>(
   needs: [Need<T, D>],
   extra_table_size: Size = 250_000,
 ) -> Plan<T, D> fails NoPlan {
+  // Each recipe meets its need, and what's reported about it is true of its expression.
+  claim if succeeds { result.meets(kit, needs) }
+
+  // The recipes together use no more of a part than is in stock.
+  claim if succeeds {
+    every position, part in kit.stock {
+      plans.total_used(result.recipes, position) <= part.quantity
+    }
+  }
+
+  // The pick list is just what they use, and the rest of the stock is left.
+  claim if succeeds {
+    result.picks_what_is_used(kit) and result.leaves_rest_of(kit)
+  }
+
+  // A NaN in the stock is always refused, and failing that so is one in a need.
+  spec has_nan_part = kit.stock.any(part => part.value != part.value)
+  spec has_nan_need =
+    needs.any(need => need.goal.target != need.goal.target or need.tolerance != need.tolerance)
+  claim (fails :nan_part(_)) == has_nan_part
+  claim (fails :nan_target(_) or fails :nan_tolerance(_)) == (has_nan_need and not has_nan_part)
+
+  // What it names really is a NaN.
+  claim if fails :nan_part(at) { kit.stock[at].value != kit.stock[at].value }
+  claim if fails :nan_target(at) { needs[at].goal.target != needs[at].goal.target }
+  claim if fails :nan_tolerance(at) { needs[at].tolerance != needs[at].tolerance }
+
   if kit.stock.find_where(part => kits.is_nan(part.value)) is some(at) { fail :nan_part(at) }
   for at, need in needs {
     if kits.is_nan(need.goal.target) { fail :nan_target(at) }

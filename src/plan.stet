@@ -91,6 +91,10 @@ pub fn plan_for<T: Owned + Copy + Equal, D: Owned + Ordered>(
 
   var recipes = List<Recipe<T, D>>(), drawer = Drawer(kit.quantities())
   for at, need in needs {
+    invariant drawer.unused.size == kit.stock.size and every position, part in kit.stock {
+      drawer.unused[position] + total_used(recipes, position) == part.quantity
+    }
+
     recipe = recipe_meeting(kit, need, expressions[at]) else panic("a plan meets its needs")
     pieces = expressions[at].pieces().map(piece => Size(piece))
     if not drawer.remove(pieces) { panic("a plan is in stock") }
@@ -99,6 +103,21 @@ pub fn plan_for<T: Owned + Copy + Equal, D: Owned + Ordered>(
 
   var picks = List<Pick>(), left = copy kit
   for position, unused in drawer.unused {
+    invariant identical(left.operations, kit.operations) and left.stock.size == kit.stock.size
+    invariant every at, part in kit.stock {
+      identical(left.stock[at].value, part.value)
+        and if at < position { left.stock[at].quantity == drawer.unused[at] }
+    }
+
+    invariant every pick in picks {
+      pick.position < position and 0 < pick.quantity == total_used(recipes, pick.position)
+    }
+
+    invariant every at in 1..picks.size { picks[at - 1].position < picks[at].position }
+    invariant every at in 0..position {
+      if total_used(recipes, at) > 0 { picks.any(pick => pick.position == at) }
+    }
+
     quantity = kit.stock[position].quantity - unused
     if quantity > 0 { picks.push(Pick { position, quantity }) }
     left.stock[position].quantity = unused

@@ -30,6 +30,8 @@ type Division {
   for_earlier: List<Int>,
 }
 
+type NanDistance { need: Size }
+
 // A part that hasn't been short yet ranks above the rest, since it may show at once that the job is
 // impossible, where another would only ever lead to longer searches.
 const untried = Int.max_value()
@@ -51,6 +53,10 @@ pub fn best_expressions<T: Owned + Copy + Ordered, D: Owned + Copy + Ordered>(
   needs: [Need<T, D>],
   extra_table_size: Size,
 ) -> List<Expression> fails NoPlan {
+  claim if fails {
+    fails :nan_distance(_) or fails :out_of_reach(_) or fails :runs_short(_)
+  }
+
   setbacks = List.filled(kit.stock.size, untried)
   var planner = Planner<T, D> { kit, needs, extra_table_size, setbacks }
   for at in 0..needs.size { _ = planner.solve(:one(at)) else fail :out_of_reach(at) }
@@ -65,8 +71,13 @@ pub fn best_expressions<T: Owned + Copy + Ordered, D: Owned + Copy + Ordered>(
 
 // Returns none if the task can't be done with the whole stock.
 fn Planner.solve(edit self, task: Task) -> Frozen<Solution<T, D>>? fails NoPlan {
+  claim if fails { fails :nan_distance(_) }
+
   id = @problem(task, @kit.quantities(), least: 1)
-  while @problems[id].progress is :at_least(_) { @advance(id) }
+  while @problems[id].progress is :at_least(_) {
+    @advance(id) catch nan { fail :nan_distance(nan.need) }
+  }
+
   if @problems[id].progress is :solved(solution) { solution } else { none }
 }
 
@@ -102,7 +113,7 @@ fn Planner.look_up(edit self, task: Task, stock: [Int]) -> ProblemId {
 }
 
 // Tries the fewest parts that haven't been ruled out. That settles the problem, or rules those out.
-fn Planner.advance(edit self, id: ProblemId) fails NoPlan {
+fn Planner.advance(edit self, id: ProblemId) fails NanDistance {
   :at_least(size) = @problems[id].progress else return
   stock = copy @problems[id].stock
   var best: Progress<T, D> = :impossible
@@ -120,10 +131,11 @@ fn Planner.advance(edit self, id: ProblemId) fails NoPlan {
   @problems[id].progress = best
 }
 
-fn Planner.attempt(edit self, need: Size, stock: [Int], size: Int) -> Progress<T, D> fails NoPlan {
+fn Planner.attempt(edit self, need: Size, stock: [Int], size: Int) -> Progress<T, D>
+    fails NanDistance {
   var kit = copy @kit
   for part, quantity in stock { kit.stock[part].quantity = quantity }
-  attempt = @needs[need].attempt(kit, size, @extra_table_size) catch _ { fail :nan_distance(need) }
+  attempt = @needs[need].attempt(kit, size, @extra_table_size) catch _ { fail NanDistance { need } }
   for part, quantity in stock {
     if quantity == @kit.stock[part].quantity { continue }
     if @setbacks[part] == untried { @setbacks[part] = 0 }
@@ -140,7 +152,7 @@ fn Planner.attempt(edit self, need: Size, stock: [Int], size: Int) -> Progress<T
 // Improves on `best` with the best solution of `size` parts that keeps to the division. If there's
 // none, it does so with the next number of parts that's worth trying.
 fn Planner.divide(edit self, division: Division, size: Int, edit best: Progress<T, D>)
-    fails NoPlan {
+    fails NanDistance {
   apart = @solve_apart(division, size)
   if not apart.is_better_than(best) { return }
 
@@ -157,7 +169,8 @@ fn Planner.divide(edit self, division: Division, size: Int, edit best: Progress<
 }
 
 // Solves each side of a division by itself, but stops once they take more than `size` parts in all.
-fn Planner.solve_apart(edit self, division: Division, size: Int) -> Progress<T, D> fails NoPlan {
+fn Planner.solve_apart(edit self, division: Division, size: Int) -> Progress<T, D>
+    fails NanDistance {
   var reserved = 0
   for part, quantity in division.stock { reserved += quantity - division.for_earlier[part] }
   if reserved > @needs[division.need].max_parts { return :impossible }
