@@ -10,8 +10,24 @@ import ./drawer { covers }
 import ./groups { GroupId, Groups }
 import ./redundancy { fit_together, is_redundant }
 
-pub spec fn is_at_an_end(ours: [Int], others: [Int]) -> Bool {
-  comes_before(ours, others) or comes_before(others, ours)
+// The bottom of a sorted stack has the pieces that are earliest in the stock.
+pub type End = bottom | top
+
+pub spec fn is_at(end: End, ours: [Int], others: [Int]) -> Bool {
+  if end is :bottom { comes_before(ours, others) } else { comes_before(others, ours) }
+}
+
+// Their pieces can replace `size` pieces at this end of a stack. They're in stock beside the
+// others, and they either keep the stack sorted or make it shorter.
+pub spec fn stands_in(
+  quantities: [Int],
+  end: End,
+  theirs: [Int],
+  size: Int,
+  others: [Int],
+) -> Bool {
+  fit_together(quantities, theirs, others)
+    and (theirs.size < size or (theirs.size == size and is_at(end, theirs, others)))
 }
 
 // None of the first pieces is later in the stock than one of the second.
@@ -21,8 +37,8 @@ spec fn comes_before(first: [Int], second: [Int]) -> Bool {
   }
 }
 
-// True only if, whichever `spare` other pieces lie to one side of `way`, one of its rivals would be
-// in stock in its place. Rivals with fewer pieces come first.
+// True only if, whichever `spare` other pieces lie to one side of `way`, one of its rivals could
+// stand in for it. Rivals with fewer pieces come first.
 pub fn is_redundant_at_ends(
   groups: Groups,
   quantities: [Int],
@@ -30,15 +46,21 @@ pub fn is_redundant_at_ends(
   rivals: [GroupId],
   spare: Size,
 ) -> Bool {
-  proved require every rival in rivals { covers(quantities, groups.contents(Int(rival))) }
+  spec pieces = groups.contents(Int(way))
+  proved require every rival in rivals {
+    covers(quantities, groups.contents(Int(rival)))
+      and groups.contents(Int(rival)).size <= pieces.size
+  }
 
-  claim every others: List<Int> {
-    if result
-        and others.size <= spare
-        and is_at_an_end(groups.contents(Int(way)), others)
-        and fit_together(quantities, groups.contents(Int(way)), others) {
-      any rival in rivals {
-        fit_together(quantities, groups.contents(Int(rival)), others)
+  claim every end: End {
+    every others: List<Int> {
+      if result
+          and others.size <= spare
+          and is_at(end, pieces, others)
+          and fit_together(quantities, pieces, others) {
+        any rival in rivals {
+          stands_in(quantities, end, groups.contents(Int(rival)), pieces.size, others)
+        }
       }
     }
   }
@@ -53,13 +75,15 @@ pub fn is_redundant_at_ends(
 
   // Any other rival may spoil the order. That's only harmless if it makes the stack shorter, since
   // that can't happen to the shortest stack for a value.
-  shorter = rivals.partition_point(rival => groups.pieces(rival).size < ours.size)
+  shorter = rivals.find_where(rival => groups.pieces(rival).size == ours.size) else rivals.size
   is_redundant(groups, quantities, way, rivals[..shorter], spare)
 }
 
 fn ends_no_later(theirs: [Size], ours: [Size]) -> Bool {
   claim every others: List<Int> {
-    if result and comes_before(ours, others) { leaves_room(theirs, ours, others) }
+    if result and comes_before(ours, others) {
+      comes_before(theirs, others) and leaves_room(theirs, ours, others)
+    }
   }
 
   last = ours[ours.size - 1]
@@ -68,7 +92,9 @@ fn ends_no_later(theirs: [Size], ours: [Size]) -> Bool {
 
 fn starts_no_earlier(theirs: [Size], ours: [Size]) -> Bool {
   claim every others: List<Int> {
-    if result and comes_before(others, ours) { leaves_room(theirs, ours, others) }
+    if result and comes_before(others, ours) {
+      comes_before(others, theirs) and leaves_room(theirs, ours, others)
+    }
   }
 
   first = ours[0]

@@ -6,7 +6,7 @@ import ./drawer { Drawer, covers, covers_rest }
 import ./groups { GroupId, Groups, Origin }
 import ./kit { Kit }
 import ./redundancy { fit_together, is_redundant }
-import ./stacks { is_at_an_end, is_redundant_at_ends }
+import ./stacks { End, is_at, is_redundant_at_ends, stands_in }
 
 // Equal results share a row. It may need several ways to make its value, since the rest of a
 // recipe can use up the parts of one.
@@ -222,7 +222,7 @@ fn Tables.merge<T: Owned + Copy + Ordered>(
     // Ways with fewer parts are rivals too, since a longer recipe for a value is never listed.
     rivals.clear()
     for smaller in @by_size {
-      invariant @are_in_stock(rivals)
+      invariant @are_rivals(rivals)
 
       if find_row(smaller, value) is some(at) { rivals.extend(smaller[at].ways) }
     }
@@ -251,20 +251,34 @@ fn Tables.merge<T: Owned + Copy + Ordered>(
 // Adds a group to the ways of making one value, unless they can always stand in for it.
 fn Tables.add_if_needed(edit self, origin: Origin, edit ways: List<GroupId>) {
   proved require @is_next(origin)
-  proved require @are_in_stock(ways)
+  proved require @are_rivals(ways)
 
   claim @is_extension_of(old self)
   claim (old ways).is_prefix_of(ways) and ways.size > 0 and @are_next_ways(ways[(old ways).size..])
 
-  // Whatever else a recipe uses beside that group, one of the ways is then in stock too. In a
-  // scarce stack, that goes for a group at either end.
+  // Whatever else a recipe uses beside that group, one of the ways is then in stock too.
   spec pieces = (old self).groups.contents_from(origin)
+  spec is_for_ends = (old @keeps_only_ends) and origin is not :part(_)
   claim every others: List<Int> {
-    if pieces.size + others.size <= @max_parts
-        and fit_together(@quantities, pieces, others)
-        and (is_at_an_end(pieces, others) or not @keeps_only_ends) {
+    if not is_for_ends
+        and pieces.size + others.size <= @max_parts
+        and fit_together(@quantities, pieces, others) {
       any kept in ways {
         fit_together(@quantities, @groups.contents(Int(kept)), others)
+      }
+    }
+  }
+
+  // For a join in a scarce stack, one of them can stand in for it at either end.
+  claim every end: End {
+    every others: List<Int> {
+      if is_for_ends
+          and pieces.size + others.size <= @max_parts
+          and fit_together(@quantities, pieces, others)
+          and is_at(end, pieces, others) {
+        any kept in ways {
+          stands_in(@quantities, end, @groups.contents(Int(kept)), pieces.size, others)
+        }
       }
     }
   }

@@ -15,9 +15,12 @@ spec fn Tables.are_next_ways(self, ways: [GroupId]) -> Bool {
   are_ways(@groups, @quantities, ways, @by_size.size + 1)
 }
 
-spec fn Tables.are_in_stock(self, ways: [GroupId]) -> Bool {
+// They're in stock, and none is too long for that table.
+spec fn Tables.are_rivals(self, ways: [GroupId]) -> Bool {
   every way in ways {
-    Int(way) < @groups.count() and covers(@quantities, @groups.contents(Int(way)))
+    Int(way) < @groups.count()
+      and covers(@quantities, @groups.contents(Int(way)))
+      and @groups.contents(Int(way)).size <= @by_size.size + 1
   }
 }
 
