@@ -29,6 +29,10 @@ pub spec fn really_stacks<T: Owned + Copy + Equal>(kit: Kit<T>) -> Bool {
 pub spec fn stacked<T: Owned + Copy + Equal>(kit: Kit<T>, pieces: [Int]) -> T? {
   decreases pieces.size
 
+  claim if result is not none {
+    every part in pieces { 0 <= part < kit.stock.size }
+  }
+
   first = try pieces.first()
   value = kit.stock.get(first)?.value
   if pieces.size == 1 { value } else { joined(kit, value, stacked(kit, pieces[1..])) }
