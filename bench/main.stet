@@ -1,6 +1,6 @@
 // Times the search on stocks of a real size. Give it a word to run only the cases that contain it.
 
-import spareparts { Goal, Kit, Operation, Part }
+import spareparts { Goal, Kit, Need, Operation, Part }
 
 const e24 = [
   10, 11, 12, 13, 15, 16, 18, 20, 22, 24, 27, 30, 33, 36, 39, 43, 47, 51, 56, 62, 68, 75, 82, 91,
@@ -37,7 +37,36 @@ fn time(name: Str, kit: Kit<F64>, target: F64, max_parts: Size, is_monotonic: Bo
   Console.print("{title}: {elapsed} ms, {best.value} = {kit.format(best.expression)}")
 }
 
-// None of the targets can be hit exactly, so no search ends early.
+fn error_ppm(value: F64, target: F64) -> F64 { ((value / target - 1.0).abs() * 1e6).round() }
+
+fn needs_for(
+  targets: [Int],
+  take distance: fn(F64, F64) -> F64,
+  tolerance: F64,
+  max_parts: Size,
+) -> List<Need<F64, F64>> {
+  targets.map(target => Need<F64, F64> {
+    goal: Goal { target: F64(target), distance, is_monotonic: true },
+    max_parts,
+    tolerance,
+  })
+}
+
+fn time_job(name: Str, kit: Kit<F64>, needs: [Need<F64, F64>]) {
+  title = "job: {name}, {needs.size} needs of {needs[0].max_parts} parts"
+  if not Env.args().all(word => title.contains("{word}")) { return }
+
+  start = Clock.monotonic()
+  outcome = {
+    "{spareparts.plan(kit, needs).recipes.sum(recipe => recipe.part_count)} parts"
+  } catch reason {
+    "{reason}"
+  }
+
+  Console.print("{title}: {(Clock.monotonic() - start).ms()} ms, {outcome}")
+}
+
+// None of the targets for `closest` can be hit exactly, so none of its searches ends early.
 fn main() {
   ohms = [1, 10, 100, 1000, 10_000, 100_000].flat_map(decade => e24.map(value => value * decade))
   wiring = [operation("+", add), operation("||", parallel)]
@@ -71,4 +100,25 @@ fn main() {
     operation("/", divide),
   ]
   time("6 tiles x 1", kit_of([25, 50, 75, 100, 3, 6], 1, arithmetic), 314.159265358979, 6)
+
+  ladder = List.filled_by(8, i => 1234 << i)
+  for max_parts in [8, 1000] {
+    time_job(
+      "144 resistors x 10",
+      kit_of(ohms, 10, wiring),
+      needs_for(ladder, error_ppm, 100.0, max_parts),
+    )
+  }
+
+  spread = List.filled_by(100, i => 100 + 137 * i)
+  time_job("144 resistors x 10", kit_of(ohms, 10, wiring), needs_for(spread, error_ppm, 1000.0, 8))
+  for count in [8, 10] {
+    equal = needs_for(List.filled(count, 1234), error_ppm, 1000.0, 8)
+    time_job("144 resistors x 1, equal needs", kit_of(ohms, 1, wiring), equal)
+  }
+
+  for (count, max_parts) in [(3, 6), (3, 87), (4, 6), (4, 7)] {
+    lengths = needs_for(List.filled_by(count, i => 68_315 + 10 * i), gap, 0.0, max_parts)
+    time_job("87 gauge blocks x 1", kit_of(blocks, 1, stacking), lengths)
+  }
 }
