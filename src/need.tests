@@ -1,3 +1,4 @@
+import ./kit { Operation }
 import ./samples { kit_of, need_of, plus, times }
 
 const most = 1 << 56
@@ -28,4 +29,21 @@ test "a need is hopeless at its limit, or at the end of the stock" {
 test "a need is hopeless if an exact hit doesn't meet it, or nothing new can be made" {
   expect outcome(kit_of([(5, most)], [plus()]), need_of(5, -1, most), 1) == "hopeless"
   expect outcome(kit_of([(1, most)], [times()]), need_of(5, 0, most), 4) == "hopeless"
+}
+
+// Making 77 takes three 1s. There are only two, but four 100s make another.
+fn by_rule(a: Int, b: Int) -> Int? {
+  match (a, b) {
+    (1, 1) => 10
+    (10, 1) => 77
+    (100, 100) => 200
+    (200, 200) => 1
+    else => none
+  }
+}
+
+test "a need isn't hopeless just because the tables for one size have nothing new" {
+  kit = kit_of([(1, 2), (100, 4)], [Operation<Int> { symbol: "&", apply: by_rule }])
+  expect outcome(kit, need_of(77, 0, 6), 5) == "try longer"
+  expect need_of(77, 0, 6).attempt(kit, 6, 1000) is :met(recipe) and recipe.value == 77
 }

@@ -1,7 +1,7 @@
 // Jobs whose plans were worked out by hand.
 
 import spareparts { Goal, Kit, Need, Operation, Pick, Plan }
-import /src/samples { kit_of, need_of, plus }
+import /src/samples { kit_of, need_of, plus, times }
 import ./plans { expect_true_plan }
 
 const nan = 0.0 / 0.0
@@ -176,4 +176,10 @@ test "a shortage is found even if another would send a generous need on a long s
   kit = kit_of([(7, 1), (10, most), (2, most), (1000, 1)], [plus()])
   needs = [need_of(17, 0, most), need_of(1000, 0, 1), need_of(1007, 0, 2)]
   expect spareparts.plan(kit, needs) fails :runs_short(2)
+}
+
+test "a job ends when nothing new can be made, however much is allowed" {
+  kit = kit_of([(7, 1), (1, most)], [times()])
+  expect spareparts.plan(kit, [need_of(8, 0, most)]) fails :out_of_reach(0)
+  expect spareparts.plan(kit, [need_of(7, 0, most), need_of(7, 0, most)]) fails :runs_short(1)
 }
