@@ -4,6 +4,7 @@ import random
 import spareparts { Goal, Kit, Operation }
 import /src/samples { kit_of }
 import ./model { Spelled, expect_agreement, random_stock, some_of }
+import ./plans { expect_best_plan, random_needs }
 
 // A length of pipe, with the size of the thread at each end. It owns text and holds a float, and
 // two pipes of one length can differ.
@@ -68,6 +69,21 @@ test "recipes of records match the model, with a record as the distance" (seed: 
 
   goal = Goal<Pipe, Misfit> { target: random_pipe(edit rng, 50), distance: misfit }
   expect_agreement(kit, goal, 7 - operation_count)
+}
+
+fn random_fit(edit rng: random.Rng) -> Goal<Pipe, Misfit> {
+  Goal { target: random_pipe(edit rng, 30), distance: misfit }
+}
+
+test "jobs of records match the model, with a record as the tolerance" (seed: u64) {
+  var rng = random.new(seed)
+  pipes = List.filled_by(6, _ => random_pipe(edit rng, 12))
+  kit = Kit<Pipe> {
+    stock: random_stock(edit rng, pipes, kinds: 5, max_quantity: 2),
+    operations: some_of(edit rng, pipe_operations(), 2),
+  }
+
+  expect_best_plan(kit, random_needs(edit rng, kit, 2 + rng.below(2), 3, random_fit))
 }
 
 test "a NaN inside a record is refused, even if another field would settle its order" {

@@ -70,7 +70,7 @@ pub fn expect_true_plan<T: Owned + Copy + Equal + Spelled, D: Owned + Copy + Ord
   expect plan.picks == picks and plan.left.stock == rest.stock
 }
 
-fn expect_agreement<T: Owned + Copy + Ordered + Spelled, D: Owned + Copy + Ordered>(
+pub fn expect_best_plan<T: Owned + Copy + Ordered + Spelled, D: Owned + Copy + Ordered>(
   kit: Kit<T>,
   needs: [Need<T, D>],
 ) {
@@ -124,13 +124,13 @@ test "jobs of whole numbers match the model" (seed: u64) {
   var rng = random.new(seed)
   (kinds, max_quantity) = [(8, 1), (6, 2), (4, 4)][rng.below(3)]
   kit = whole_numbers.random_kit(edit rng, kinds, max_quantity, operation_count: 2)
-  expect_agreement(kit, random_needs(edit rng, kit, 2 + rng.below(4), 3, whole_numbers.random_goal))
+  expect_best_plan(kit, random_needs(edit rng, kit, 2 + rng.below(4), 3, whole_numbers.random_goal))
 }
 
 test "jobs of floats match the model" (seed: u64) {
   var rng = random.new(seed)
   kit = floats.random_kit(edit rng, kinds: 4, operation_count: 2)
-  expect_agreement(kit, random_needs(edit rng, kit, 2 + rng.below(3), 4, floats.random_goal))
+  expect_best_plan(kit, random_needs(edit rng, kit, 2 + rng.below(3), 4, floats.random_goal))
 }
 
 test "jobs of stacks match the model" (seed: u64) {
@@ -138,5 +138,5 @@ test "jobs of stacks match the model" (seed: u64) {
   (kinds, max_quantity) = [(9, 1), (6, 2), (3, 7)][rng.below(3)]
   stock = random_stock(edit rng, List.filled_by(14, at => at + 1), kinds, max_quantity)
   kit = Kit<Int> { stock, operations: [plus()] }
-  expect_agreement(kit, random_needs(edit rng, kit, 2 + rng.below(3), 5, whole_numbers.random_goal))
+  expect_best_plan(kit, random_needs(edit rng, kit, 2 + rng.below(3), 5, whole_numbers.random_goal))
 }
