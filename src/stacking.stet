@@ -60,8 +60,6 @@ proof fn move_to_front<T: Owned + Copy + Equal>(kit: Kit<T>, pieces: [Int], at: 
     if at + 1 < pieces.size {
       split_anywhere(kit, pieces[..at], pieces[at + 1..])
       prove pieces.without(at) == pieces[..at] + pieces[at + 1..]
-    } else {
-      prove pieces.without(at) == pieces[..at]
     }
   }
 }
@@ -72,7 +70,6 @@ pub proof fn order_is_ignored<T: Owned + Copy + Equal>(kit: Kit<T>, ours: [Int],
 
   claim stacked(kit, ours) == stacked(kit, theirs)
 
-  permutation_size(ours, theirs)
   if ours.first() is some(first) and theirs.find(first) is some(at) {
     move_to_front(kit, theirs, at)
     order_is_ignored(kit, ours[1..], theirs.without(at))

@@ -141,9 +141,8 @@ proof fn grow_end<T: Owned + Copy + Equal>(
 
   claim any way in kept.ways { is_longer_end(kept, value, end, way, before, others) }
 
-  if before.size == 0 {
-    prove is_longer_end(kept, value, end, [part], before, others)
-  } else {
+  // The first piece of an end is a kept way already.
+  if before.size > 0 {
     if others.size > 0 { split_anywhere(kept.kit, pieces, others) }
     prove stacked(kept.kit, pieces) is not none
     prove kept.has_stand_ins(pieces)
@@ -153,8 +152,9 @@ proof fn grow_end<T: Owned + Copy + Equal>(
         and stands_in(kept.quantities(), end, way, pieces.size, others)
     ) is some(way) {
       substitute(kept, value, pieces, way, others)
+
+      // Nothing shorter makes the value, so the stand-in is as long as what it replaces.
       prove (way + others).size >= size
-      prove is_longer_end(kept, value, end, way, before, others)
     }
   }
 }
@@ -180,8 +180,5 @@ proof fn substitute<T: Owned + Copy + Equal>(
 
   claim kept.makes(theirs + others, value)
 
-  if others.size > 0 {
-    split_anywhere(kept.kit, ours, others)
-    split_anywhere(kept.kit, theirs, others)
-  }
+  if others.size > 0 { split_anywhere(kept.kit, ours, others) }
 }
