@@ -21,12 +21,12 @@ type Problem<T: Owned, D: Owned> { task: Task, stock: List<Int>, progress: Progr
 
 type ProblemId = index of Planner.problems
 
-// One way to divide a stock between a need and all those before it. Both may be allowed one piece.
+// How much of a stock a need may use, and how much all those before it may. The two can overlap.
 type Division {
   need: Size,
   stock: [Int],
   for_need: List<Int>,
-  // What they aren't allowed is reserved, and the need is taken to use all of that.
+  // The rest is reserved for the need. If it uses less than that, another division has the plan.
   for_earlier: List<Int>,
 }
 
