@@ -30,5 +30,5 @@ None.
 - A NaN in the stock is refused even if a job has no needs.
 - If several needs hold a NaN, the first is named, and its target comes before its tolerance.
 - A job only fails for a NaN distance that its search meets, and names the need that it was for. It
-  looks at no longer recipes than it has to, and at no need after one that's out of reach.
+  may be done before it reaches a need's limit, and looks at no need after one that's out of reach.
 - A part that a plan uses up stays in the kit that's left, with a quantity of 0.

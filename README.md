@@ -2,7 +2,8 @@
 
 The exact resistor, gear ratio or spacer that you need is rarely in the drawer. Give this Stet
 package your stock, your ways of joining two values and your measure of distance. It returns the
-closest recipe for each number of parts, as an expression.
+closest recipe for each number of parts, as an expression. It can also plan a whole job, where
+several values have to come from one drawer.
 
 ## Start here
 Add it to your project, where DIR is this folder:
@@ -51,26 +52,73 @@ fn main() {
 Four and five parts get no closer than three, so they aren't listed. demo/ has this program, and one
 that picks a lathe's gears, with values of its own type.
 
+## Planning a job
+A job is a list of needs. A recipe meets a need if it has at most `max_parts` parts, and its
+distance is no more than `tolerance`. With the same kit, as in demo/job.stet:
+
+```stet
+fn ohms(target: F64) -> Goal<F64, F64> { Goal { target, distance: error_ppm, is_monotonic: true } }
+```
+```stet
+plan = spareparts.plan(kit, [
+  Need { goal: ohms(1234.0), max_parts: 4, tolerance: 10_000.0 },
+  Need { goal: ohms(1100.0), max_parts: 4, tolerance: 0.0 },
+])
+
+for recipe in plan.recipes {
+  Console.print("{recipe.value.to_fixed(2)} = {kit.format(recipe.expression)}")
+}
+
+for pick in plan.picks {
+  Console.print("take {pick.quantity} of {kit.stock[pick.position].value}")
+}
+
+Console.print("left: {plan.left.stock.map(part => part.quantity)}")
+```
+```text
+1235.00 = 1000 + (470 || 470)
+1100.00 = 2200 || 2200
+take 2 of 470
+take 1 of 1000
+take 2 of 2200
+left: [2, 1, 0, 0]
+```
+The plan has the fewest parts in total. Among such plans, the first need is as close as it can be,
+then the second, and so on. The same input always gives the same plan.
+
+If there's no plan, it fails with the first of these cases of `NoPlan` that applies. Each holds a
+position, counted from 0, and prints as a sentence.
+
+| Failure | What it names |
+|-|-|
+| `:nan_part` | A part in the stock that's NaN. |
+| `:nan_target`, `:nan_tolerance` | A need whose target or tolerance is NaN. |
+| `:nan_distance` | A need whose search met a distance that's NaN. |
+| `:out_of_reach` | The first need that can't be met even with the whole stock to itself. |
+| `:runs_short` | The first need that can't be met together with all those before it. |
+
 ## The calls
 | Call | What it returns |
 |-|-|
 | `closest(kit, goal, max_parts)` | The recipes, shortest first, so the last is the closest. Each has an `expression`, a `part_count`, a `value` and a `distance`. It fails with `NotANumber` if a part, the target or a distance that it meets is NaN. |
+| `plan(kit, needs)` | A plan, with `recipes`, one for each need in order; `picks`, each `position` of the stock that's used, in order, with its `quantity`; and `left`, the kit for the next job. It fails with `NoPlan`. |
 | `kit.format(expression)` | The expression as text. |
 | `kit.format_with(expression, name)` | The same, with your own name for each position in the stock. |
 | `kit.evaluate(expression)` | Its value, or none if one of its joins has no result. |
 
-An expression is `:part(position)` or `:join(operation, left, right)`, whose numbers are positions in
-the kit's two lists. Values and distances can be of any types that have `<`.
+An expression is `:part(position)` or `:join(operation, left, right)`, whose numbers are positions
+in the kit's two lists. Values and distances can be of any types that have `<`.
 
 An operation returns none for a pair that it can't join. Your operations and your distance may be
 tried on values that the stock can't make, such as `3 - 3` when there's only one 3. So use
 `checked_mul` and the like where an integer could overflow, and don't divide by one that could be 0.
-If your functions treat equal values differently, as `1.0 / x` does 0.0 and -0.0, the closest can be
-missed.
+If your functions treat equal values differently, as `1.0 / x` does 0.0 and -0.0, the closest recipe
+or the best plan can be missed.
 
 ## Promises, and speed
-By default the search assumes nothing about your functions. Each promise makes it faster. A false
-one can make it miss the closest recipe, though what it lists still keeps the proved rules below.
+By default the search assumes nothing about your functions. Each promise makes it faster. Promises
+are believed, so a false one can make it miss the closest recipe or the best plan, or refuse a job
+that could be done. What it returns still keeps the proved rules below.
 
 | Promise | What you vouch for |
 |-|-|
@@ -97,12 +145,37 @@ bench/main.stet, on one core, with targets that can't be hit exactly. None took 
 
 It keeps tables of what up to half of `max_parts` can make, however large they get. It adds tables
 for more parts while each stays within `extra_table_size`, an optional last argument of `closest`
-that's 250,000 entries by default.
+and `plan` that's 250,000 entries by default.
 
 Two things can turn seconds into minutes:
-- **Listing equal parts one by one.** Give them as one `Part` with a quantity.
+- **Listing equal parts one by one.** They aren't pooled, so give them as one `Part` with a
+  quantity.
 - **Operations that refuse most pairs,** as in demo/gears.stet, since the search steps over those
   one at a time. Six gears out of 40 take two minutes, or 18 s if `extra_table_size` is a million.
+
+### How long a job takes
+A job costs what the recipes that it has to try cost, so a generous limit is free when short recipes
+will do. These are from bench/main.stet too, and none took over 130 MB.
+
+| Stock | Needs | Limit | Outcome | Time |
+|-|-|-:|-|-:|
+| 144 resistors, 10 of each | 8, doubling from 1,234, within 100 ppm | 8 or 1,000 | 22 parts | 0.01 s |
+| 144 resistors, 10 of each | 100, all different, within 1,000 ppm | 8 | 202 parts | 0.01 s |
+| 144 resistors, one of each | 8 of 1,234, within 1,000 ppm | 8 | 22 parts | 2 s |
+| 144 resistors, one of each | 10 of the same | 8 | 28 parts | 11 s |
+| 87 gauge blocks, one of each | 68,315, 68,325 and 68,335, exactly | 6 or 87 | 16 parts | 0.6 s |
+| 87 gauge blocks, one of each | Those and 68,345 | 6 | Runs short | 2.4 s |
+| 87 gauge blocks, one of each | Those and 68,345 | 7 | 24 parts | 23 s |
+
+These jobs are slow:
+- **Many needs that want the same scarce parts.** Each one more can multiply the time and the
+  memory. Twelve needs of 1,234 from one of each resistor take three minutes and 1.2 GB, and 40 from
+  ten of each take 20 s.
+- **A need that takes a long recipe,** by itself or once others have its parts. That costs about as
+  much as `closest` does for that many parts, each time that the need is tried with other parts.
+- **A job that can't be done, if its limits are generous.** Before it gives up on a need, it may
+  have to try every length up to the limit. For 8 parts out of 144 resistors, that won't end in
+  practice.
 
 ## What's proved, checked and tested
 **Proved of `closest`,** whether or not your promises are true:
@@ -122,20 +195,42 @@ then too, and would panic, but it's proved that this check always passes.
 - The binary search leaves no value out. If the values are in order, it finds just where they cross
   the target.
 - A table only drops a way to make a value if one that it keeps could stand in for it, whatever
-  other parts a recipe uses. If your only operation is commutative and associative, that's proved
-  just for a way at either end of a stack that's sorted by position in the stock.
+  other parts a recipe uses.
+- A scarce stack, where your only operation is commutative and associative and a part can run out,
+  keeps fewer ways. There a dropped join has a stand-in at either end of a stack that's sorted by
+  position in the stock, and the ends are enough: if your promises are true, whatever the shortest
+  recipe for a value uses, one as short can be put together from kept ways (src/ends.stet). That's
+  proved for whole numbers with any such operation. It supposes that the tables were offered every
+  part and every join, and only compared ways of equal value, which is tested.
 - If the stock can supply one of the kept ways for each of a recipe's operands, all at once, the
   search finds such a choice.
 
 The proofs stop there. It's only tested that every join that matters is tried, that the tables are
-sorted and merged rightly, that the ends of a stack are all that it needs, that the search uses your
-promises rightly, and that it doesn't stop too soon. So is that it ends without a panic, and what
-`format` writes.
+sorted and merged rightly, that the search uses your promises rightly, and that it doesn't stop too
+soon. So is that it ends without a panic, and what `format` writes.
+
+**Proved of `plan`,** whether or not your promises are true:
+- The recipes together use no more of a part than is in stock. The pick list is just what they use,
+  and the kit that's left has the rest, with the same values and operations.
+- There's a recipe for each need, within its limit and its tolerance. Following it gives exactly its
+  reported value, and its distance and its number of parts are right too.
+- A NaN in the stock is always refused. Failing that, so is one in a target or a tolerance. The part
+  or the need that's named really has one.
+
+That the recipes are in stock and meet their needs is **checked on every call.** The plan is worked
+out afresh from its expressions, and the call would panic if they didn't pass.
+
+**That a plan is the best, and that a job is only refused when it can't be done, are only tested.**
+So are which need is named for that, what happens to a NaN distance, and that the check never
+panics.
 
 The proofs are checked for `Int`, and for the types and functions in demo/ and bench/. To have one
-checked for yours, repeat its claim on a function of your own that calls `closest`.
+checked for yours, repeat its claim on a function of your own that calls `closest` or `plan`.
 
 The tests in tests/ compare the search with a model that tries every expression, on small random
-stocks of whole numbers, of floats (with rounding, infinities and NaN), and of records such as gears.
-Stacks of up to 24 parts are compared with a model of their own.
-Other tests make false promises at random, or tell 0.0 from -0.0, and expect the first four rules above.
+stocks of whole numbers, of floats (with rounding, infinities and NaN), and of records such as
+gears. Stacks of up to 24 parts are compared with a model of their own. Plans for up to five needs
+are compared with a model that tries every recipe for every need. What the proof about ends supposes
+is checked for every stack of four entries, with values from 1 to 4 and one or two of each. Other
+tests make false promises at random, or tell 0.0 from -0.0, and expect the first four rules of
+`closest` and the first two of `plan`.
