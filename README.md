@@ -195,7 +195,7 @@ then too, and would panic, but it's proved that this check always passes.
 - The binary search leaves no value out. If the values are in order, it finds just where they cross
   the target.
 - A table only drops a way to make a value if one that it keeps could stand in for it, whatever
-  other parts a recipe uses.
+  other parts a recipe uses. The exception is a join in a scarce stack.
 - A scarce stack, where your only operation is commutative and associative and a part can run out,
   keeps fewer ways. There a dropped join has a stand-in at either end of a stack that's sorted by
   position in the stock, and the ends are enough: if your promises are true, whatever the shortest
