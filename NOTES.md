@@ -11,11 +11,14 @@ None.
    parts or fewer, as long as my promises about the operations and the distance are true.
 5. No recipe has more parts than my limit. If I have a part, and allow one, the list starts with a
    one-part recipe.
-6. A plan's recipes together never use more of a part than I have, and the pick list and what's left
-   add up to my stock.
-7. Every recipe in a plan meets its need, and evaluates to exactly its reported value.
+6. A plan's recipes together, with every copy, never use more of a part than I have, and the pick
+   list and what's left add up to my stock.
+7. Every copy of a need is built from the same recipe. That recipe meets the need, and evaluates to
+   exactly its reported value.
 8. If my promises are true, I'm told that a job can't be done only when it can't, and no plan has
-   fewer parts than the one I get.
+   fewer parts than the one I get, counting every copy.
+9. A job whose needs are all for one copy gets the same answer as it did before a need could ask for
+   more, and as fast.
 
 ## Other rules
 - Two entries in the stock with equal values are separate parts, each with its own quantity.
@@ -32,3 +35,8 @@ None.
 - A job only fails for a NaN distance that its search meets, and names the need that it was for. It
   may be done before it reaches a need's limit, and looks at no need after one that's out of reach.
 - A part that a plan uses up stays in the kit that's left, with a quantity of 0.
+- A need is out of reach if no one recipe can be built for all of its copies from the whole stock,
+  even if fewer copies could be, or a mix of recipes would do.
+- Copies give a need no more weight when plans tie on parts. The first need is still the closest.
+- A need for 0 copies is refused after any NaN in the stock, a target or a tolerance, and before the
+  other failures. The first such need is named.
