@@ -116,8 +116,8 @@ pub fn closest<T: Owned + Copy + Ordered, D: Owned + Copy + Ordered>(
   recipes
 }
 
-// Returns a recipe for each need, such that all can be built at once from the fewest parts in
-// total. Among such plans, the first need is as close as it can be, then the second, and so on.
+// Returns a recipe for each need, such that every copy can be built at once from the fewest parts
+// in total. Among such plans, the first need is as close as it can be, then the second, and so on.
 //
 // `extra_table_size` is as for `closest`.
 pub fn plan<T: Owned + Copy + Ordered, D: Owned + Copy + Ordered>(
@@ -128,16 +128,16 @@ pub fn plan<T: Owned + Copy + Ordered, D: Owned + Copy + Ordered>(
   // Each recipe meets its need, and what's reported about it is true of its expression.
   claim if succeeds { result.meets(kit, needs) }
 
-  // The recipes together use no more of a part than is in stock.
+  // All the copies of the recipes together use no more of a part than is in stock.
   claim if succeeds {
     every position, part in kit.stock {
-      plans.total_used(result.recipes, position) <= part.quantity
+      plans.total_used(needs, result.recipes, position) <= part.quantity
     }
   }
 
   // The pick list is just what they use, and the rest of the stock is left.
   claim if succeeds {
-    result.picks_what_is_used(kit) and result.leaves_rest_of(kit)
+    result.picks_what_is_used(kit, needs) and result.leaves_rest_of(kit, needs)
   }
 
   // A NaN in the stock is always refused, and failing that so is one in a need.

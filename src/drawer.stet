@@ -42,6 +42,18 @@ pub fn Drawer.remove(edit self, pieces: [Size]) -> Bool {
   true
 }
 
+// Takes out all of the pieces `copies` times over, and panics if there aren't enough.
+pub fn Drawer.remove_copies(edit self, pieces: [Int], copies: Size) {
+  claim @unused.size == (old @unused).size and every part in 0..@unused.size {
+    @unused[part] == (old @unused)[part] - copies * pieces.count_of(part)
+  }
+
+  for part in pieces {
+    if @unused[part] < copies { panic("there are enough parts for every copy") }
+    @unused[part] -= copies
+  }
+}
+
 pub fn Drawer.put_back(edit self, pieces: [Size]) {
   claim leaves_over(@unused, pieces, old @unused)
 

@@ -7,11 +7,18 @@ import ./search
 import ./tables { Tables }
 
 // A recipe meets it if it has at most `max_parts` parts, and its distance is at most `tolerance`.
-pub data Need<T: Owned, D: Owned> { goal: Goal<T, D>, max_parts: Size, tolerance: D }
+pub data Need<T: Owned, D: Owned> {
+  goal: Goal<T, D>,
+  max_parts: Size,
+  tolerance: D,
+  // How many to build, all from one recipe. The limit and the tolerance are for a single copy.
+  copies: Size = 1,
+}
 
 internal type Attempt<T: Owned, D: Owned> = met(Recipe<T, D>) | try_longer | hopeless
 
 // Looks for the closest recipe of `size` parts that meets the need, given that no shorter one does.
+// The kit has what a single copy may use.
 //
 // The tables are made for just that size. Any that were made for the need's limit would keep more
 // ways the more generous it was.

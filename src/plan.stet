@@ -11,9 +11,9 @@ import ./recipe { Recipe, is_sound, recipe_for }
 pub data Pick { position: Size, quantity: Size }
 
 pub data Plan<T: Owned, D: Owned> {
-  // One for each need, in the same order.
+  // One for each need, in the same order, however many copies it has.
   recipes: List<Recipe<T, D>>,
-  // Each position that's used, once, in ascending order.
+  // Each position that's used, once, in ascending order, with enough for every copy.
   picks: List<Pick>,
   // The kit without the picks. Its positions and operations are as they were.
   left: Kit<T>,
@@ -42,9 +42,17 @@ pub NoPlan is Shown {
   }
 }
 
-// How many of one part the recipes use between them.
-pub spec fn total_used<T: Owned, D: Owned>(recipes: [Recipe<T, D>], position: Int) -> Int {
-  recipes.sum(recipe => recipe.expression.leaves().count_of(position))
+// How many of one part it takes to build each recipe as many times as its need asks.
+pub spec fn total_used<T: Owned, D: Owned>(
+  needs: [Need<T, D>],
+  recipes: [Recipe<T, D>],
+  position: Int,
+) -> Int {
+  last = recipes.size - 1
+  recipe = recipes.get(last) else return 0
+  need = needs.get(last) else return 0
+  total_used(needs, recipes[..last], position)
+    + need.copies * recipe.expression.leaves().count_of(position)
 }
 
 // Each need has a recipe that meets it, and all that the recipe reports is true.
@@ -61,25 +69,27 @@ pub spec fn Plan.meets<T: Owned + Copy + Equal, D: Owned + Ordered>(
 }
 
 // What's left is the same kit, less what the recipes use. A quantity is never negative.
-pub spec fn Plan.leaves_rest_of(self, kit: Kit<T>) -> Bool {
+pub spec fn Plan.leaves_rest_of(self, kit: Kit<T>, needs: [Need<T, D>]) -> Bool {
   identical(@left.operations, kit.operations)
     and @left.stock.size == kit.stock.size
     and every position, part in kit.stock {
       identical(@left.stock[position].value, part.value)
-        and @left.stock[position].quantity + total_used(@recipes, position) == part.quantity
+        and @left.stock[position].quantity + total_used(needs, @recipes, position) == part.quantity
     }
 }
 
 // The picks are just the positions that the recipes use, in order, each with the right quantity.
-pub spec fn Plan.picks_what_is_used(self, kit: Kit<T>) -> Bool {
-  (every pick in @picks { 0 < pick.quantity == total_used(@recipes, pick.position) })
+pub spec fn Plan.picks_what_is_used(self, kit: Kit<T>, needs: [Need<T, D>]) -> Bool {
+  (every pick in @picks {
+    0 < pick.quantity == total_used(needs, @recipes, pick.position)
+  })
     and (every at in 1..@picks.size { @picks[at - 1].position < @picks[at].position })
     and every position in 0..kit.stock.size {
-      if total_used(@recipes, position) > 0 { @picks.any(pick => pick.position == position) }
+      if total_used(needs, @recipes, position) > 0 { @picks.any(pick => pick.position == position) }
     }
 }
 
-// Panics unless the expressions meet their needs, and can all be built at once.
+// Panics unless the expressions meet their needs, and every copy of them can be built at once.
 pub fn plan_for<T: Owned + Copy + Equal, D: Owned + Ordered>(
   kit: Kit<T>,
   needs: [Need<T, D>],
@@ -87,17 +97,18 @@ pub fn plan_for<T: Owned + Copy + Equal, D: Owned + Ordered>(
 ) -> Plan<T, D> {
   require expressions.size == needs.size
 
-  claim result.meets(kit, needs) and result.leaves_rest_of(kit) and result.picks_what_is_used(kit)
+  claim result.meets(kit, needs)
+    and result.leaves_rest_of(kit, needs)
+    and result.picks_what_is_used(kit, needs)
 
   var recipes = List<Recipe<T, D>>(), drawer = Drawer(kit.quantities())
   for at, need in needs {
     invariant drawer.unused.size == kit.stock.size and every position, part in kit.stock {
-      drawer.unused[position] + total_used(recipes, position) == part.quantity
+      drawer.unused[position] + total_used(needs, recipes, position) == part.quantity
     }
 
     recipe = recipe_meeting(kit, need, expressions[at]) else panic("a plan meets its needs")
-    pieces = expressions[at].pieces().map(piece => Size(piece))
-    if not drawer.remove(pieces) { panic("a plan is in stock") }
+    drawer.remove_copies(expressions[at].pieces(), need.copies)
     recipes.push(recipe)
   }
 
@@ -110,12 +121,12 @@ pub fn plan_for<T: Owned + Copy + Equal, D: Owned + Ordered>(
     }
 
     invariant every pick in picks {
-      pick.position < position and 0 < pick.quantity == total_used(recipes, pick.position)
+      pick.position < position and 0 < pick.quantity == total_used(needs, recipes, pick.position)
     }
 
     invariant every at in 1..picks.size { picks[at - 1].position < picks[at].position }
     invariant every at in 0..position {
-      if total_used(recipes, at) > 0 { picks.any(pick => pick.position == at) }
+      if total_used(needs, recipes, at) > 0 { picks.any(pick => pick.position == at) }
     }
 
     quantity = kit.stock[position].quantity - unused

@@ -6,12 +6,15 @@
 //
 // The work is done in steps, each of which tries one more number of parts. So a long recipe isn't
 // looked for while shorter ones might still do.
+//
+// Stocks and numbers of parts here count every copy. A step goes straight to the next total that
+// could work, so a million copies take no more steps than one.
 
 import ./expression { Expression }
 import ./kit { Kit }
 import ./need { Need }
 import ./plan { NoPlan }
-import ./solution { Progress, Solution }
+import ./solution { Progress, Solution, Total }
 
 // One need, by its position, or that many needs from the start of the job.
 type Task = one(Size) | first(Size)
@@ -82,7 +85,7 @@ fn Planner.solve(edit self, task: Task) -> Frozen<Solution<T, D>>? fails NoPlan 
 }
 
 // Finds a problem, or adds it. It's known to take at least `least` parts, if it has any needs.
-fn Planner.problem(edit self, task: Task, stock: [Int], least: Int) -> ProblemId {
+fn Planner.problem(edit self, task: Task, stock: [Int], least: Total) -> ProblemId {
   key = (task, copy stock)
   if @ids.get(key) is some(id) { return id }
 
@@ -102,7 +105,7 @@ fn Planner.problem(edit self, task: Task, stock: [Int], least: Int) -> ProblemId
 // the whole stock, and only counts a shortage that gets in the way of a solution. So one problem
 // serves for all the stocks that differ in parts that don't matter to it.
 fn Planner.look_up(edit self, task: Task, stock: [Int]) -> ProblemId {
-  var allowed = @kit.quantities(), least = 1
+  var allowed = @kit.quantities(), least: Total = 1
   loop {
     id = @problem(task, allowed, least)
     :solved(solution) = @problems[id].progress else return id
@@ -119,7 +122,7 @@ fn Planner.advance(edit self, id: ProblemId) fails NanDistance {
   var best: Progress<T, D> = :impossible
   match @problems[id].task {
     :one(need) => best = @attempt(need, stock, size)
-    :first(_) if size > stock.sum(quantity => min(quantity, size)) => {}
+    :first(_) if size > stock.sum(quantity => Total(quantity)) => {}
     :first(count) => {
       whole = Division { need: count - 1, stock, for_need: stock, for_earlier: stock }
 
@@ -131,11 +134,17 @@ fn Planner.advance(edit self, id: ProblemId) fails NanDistance {
   @problems[id].progress = best
 }
 
-fn Planner.attempt(edit self, need: Size, stock: [Int], size: Int) -> Progress<T, D>
+fn Planner.attempt(edit self, need: Size, stock: [Int], size: Total) -> Progress<T, D>
     fails NanDistance {
-  var kit = copy @kit
-  for part, quantity in stock { kit.stock[part].quantity = quantity }
-  attempt = @needs[need].attempt(kit, size, @extra_table_size) catch _ { fail NanDistance { need } }
+  // The copies are alike, so each has an equal share of the stock.
+  copies = @needs[need].copies
+  var share = copy @kit
+  for part, quantity in stock { share.stock[part].quantity = quantity / copies }
+  length = Size((size + copies - 1) / copies)
+  attempt = @needs[need].attempt(share, length, @extra_table_size) catch _ {
+    fail NanDistance { need }
+  }
+
   for part, quantity in stock {
     if quantity == @kit.stock[part].quantity { continue }
     if @setbacks[part] == untried { @setbacks[part] = 0 }
@@ -143,24 +152,25 @@ fn Planner.attempt(edit self, need: Size, stock: [Int], size: Int) -> Progress<T
   }
 
   match attempt {
-    :met(recipe) => :solved(Frozen.of(Solution<T, D>.of(recipe, stock.size)))
-    :try_longer => :at_least(size + 1)
+    :met(recipe) => :solved(Frozen.of(Solution<T, D>.of(recipe, copies, stock.size)))
+    :try_longer => :at_least(Total(length + 1) * copies)
     :hopeless => :impossible
   }
 }
 
 // Improves on `best` with the best solution of `size` parts that keeps to the division. If there's
 // none, it does so with the next number of parts that's worth trying.
-fn Planner.divide(edit self, division: Division, size: Int, edit best: Progress<T, D>)
+fn Planner.divide(edit self, division: Division, size: Total, edit best: Progress<T, D>)
     fails NanDistance {
   apart = @solve_apart(division, size)
   if not apart.is_better_than(best) { return }
 
   if apart is :solved(both) and both.shortage(division.stock, @setbacks) is some(part) {
     taken = both.recipes[division.need].expression.pieces().count(piece => piece == part)
+    copies = @needs[division.need].copies
     var giving_up = copy division, keeping = copy division
-    giving_up.for_need[part] = taken - 1
-    keeping.for_earlier[part] = division.stock[part] - taken
+    giving_up.for_need[part] = (taken - 1) * copies
+    keeping.for_earlier[part] = division.stock[part] - taken * copies
     @divide(giving_up, size, edit best)
     @divide(keeping, size, edit best)
   } else {
@@ -169,11 +179,13 @@ fn Planner.divide(edit self, division: Division, size: Int, edit best: Progress<
 }
 
 // Solves each side of a division by itself, but stops once they take more than `size` parts in all.
-fn Planner.solve_apart(edit self, division: Division, size: Int) -> Progress<T, D>
+fn Planner.solve_apart(edit self, division: Division, size: Total) -> Progress<T, D>
     fails NanDistance {
-  var reserved = 0
+  var reserved: Total = 0
   for part, quantity in division.stock { reserved += quantity - division.for_earlier[part] }
-  if reserved > @needs[division.need].max_parts { return :impossible }
+  if reserved > Total(@needs[division.need].max_parts) * @needs[division.need].copies {
+    return :impossible
+  }
 
   loop {
     ours = @look_up(:one(division.need), division.for_need)

@@ -51,3 +51,7 @@ pub fn near(target: Int) -> Goal<Int, Int> { Goal { target, distance: gap, is_mo
 pub fn need_of(target: Int, tolerance: Int, max_parts: Size) -> Need<Int, Int> {
   Need { goal: near(target), max_parts, tolerance }
 }
+
+pub fn copies_of<T: Owned, D: Owned>(copies: Size, take need: Need<T, D>) -> Need<T, D> {
+  Need { ..need, copies }
+}

@@ -2,25 +2,31 @@
 
 import ./recipe { Recipe }
 
-// A recipe for each of some needs, and how many of each part they use between them.
+// A number of parts, with every copy counted. A stock can hold more in all than an Int can.
+pub type Total = i128
+
+// A recipe for each of some needs, and how many of each part all their copies use between them.
 pub type Solution<T: Owned, D: Owned> {
   pub readonly recipes: List<Frozen<Recipe<T, D>>>,
   used: List<Int>,
-  pub readonly part_count: Int,
+  pub readonly part_count: Total,
 }
 
 // What's known so far of the best solution. `at_least` has a number of parts.
-pub type Progress<T: Owned, D: Owned> = solved(Frozen<Solution<T, D>>) | at_least(Int) | impossible
+pub type Progress<T: Owned, D: Owned> =
+  | solved(Frozen<Solution<T, D>>)
+  | at_least(Total)
+  | impossible
 
 // `kinds` is the number of positions in the stock.
 pub fn Solution.empty(kinds: Size) -> Solution<T, D> {
   Solution { recipes: [], used: List.filled(kinds, 0), part_count: 0 }
 }
 
-pub fn Solution.of(take recipe: Recipe<T, D>, kinds: Size) -> Solution<T, D> {
+pub fn Solution.of(take recipe: Recipe<T, D>, copies: Size, kinds: Size) -> Solution<T, D> {
   var used = List.filled(kinds, 0)
-  for piece in recipe.expression.pieces() { used[piece] += 1 }
-  part_count = recipe.part_count
+  for piece in recipe.expression.pieces() { used[piece] += copies }
+  part_count = Total(recipe.part_count) * copies
   Solution { recipes: [Frozen.of(recipe)], used, part_count }
 }
 
@@ -46,7 +52,7 @@ pub fn Solution.shortage(self, stock: [Int], ranks: [Int]) -> Size? {
 }
 
 // The fewest parts that it could take, or none if it's impossible.
-pub fn Progress.least(self) -> Int? {
+pub fn Progress.least(self) -> Total? {
   match self {
     :solved(solution) => solution.part_count
     :at_least(size) => size

@@ -1,7 +1,7 @@
 // Jobs whose plans were worked out by hand.
 
 import spareparts { Goal, Kit, Need, Operation, Pick, Plan }
-import /src/samples { kit_of, need_of, plus, times }
+import /src/samples { copies_of, kit_of, need_of, plus, times }
 import ./plans { expect_true_plan }
 
 const nan = 0.0 / 0.0
@@ -86,6 +86,71 @@ test "a plan has a pick list, and leaves a kit for the next job" {
   expect left(plan) == [2, 1, 0, 0]
   expect written(spareparts.plan(plan.left, [ohms(520.0, 0.0, 4)])) == ["470 + (100 || 100)"]
   expect spareparts.plan(plan.left, [ohms(1000.0, 0.0, 4)]) fails :out_of_reach(0)
+}
+
+fn picked<T: Owned, D: Owned>(plan: Plan<T, D>) -> List<(Int, Int)> {
+  plan.picks.map(pick => (Int(pick.position), Int(pick.quantity)))
+}
+
+fn primes(quantity: Int) -> Kit<Int> {
+  kit_of([2, 3, 5, 7].map(value => (value, quantity)), [plus()])
+}
+
+fn exactly(copies: Size, target: Int) -> Need<Int, Int> { copies_of(copies, need_of(target, 0, 2)) }
+
+test "the recipe is for one copy, and the pick list is for them all" {
+  plan = spareparts.plan(primes(20), [exactly(3, 12)])
+  expect written(plan) == ["5 + 7"]
+  expect plan.recipes[0].value == 12 and plan.recipes[0].part_count == 2
+  expect picked(plan) == [(2, 3), (3, 3)]
+  expect left(plan) == [20, 20, 17, 17]
+}
+
+test "a need that doesn't say how many is for one copy" {
+  plan = spareparts.plan(primes(20), [exactly(3, 12), exactly(2, 9), need_of(3, 0, 2)])
+  expect written(plan) == ["5 + 7", "2 + 7", "3"]
+  expect picked(plan) == [(0, 2), (1, 1), (2, 3), (3, 5)]
+}
+
+test "the limit and the tolerance are for one copy" {
+  kit = resistors([100.0, 470.0, 1000.0, 2200.0].map(value => (value, 100)))
+  plan = spareparts.plan(kit, [copies_of(8, ohms(1234.0, 810.0, 3))])
+  expect written(plan) == ["1000 + (470 || 470)"]
+  expect plan.recipes[0].part_count == 3 and plan.recipes[0].distance == 810.0
+  expect picked(plan) == [(1, 16), (2, 8)]
+}
+
+test "asking for one copy is the same as not saying" {
+  needs = [ohms(1234.0, 10_000.0, 4), ohms(1100.0, 0.0, 4)].map(need => copies_of(1, need))
+  plan = spareparts.plan(drawer(), needs)
+  expect written(plan) == ["1000 + (470 || 470)", "2200 || 2200"]
+  expect plan.recipes.map(recipe => recipe.value.to_fixed(2)) == ["1235.00", "1100.00"]
+  expect picked(plan) == [(1, 2), (2, 1), (3, 2)]
+  expect left(plan) == [2, 1, 0, 0]
+}
+
+test "a failure names a need by its position, however many copies come before it" {
+  expect spareparts.plan(primes(20), [exactly(2, 12), exactly(2, 100)]) fails :out_of_reach(1)
+  expect spareparts.plan(primes(20), [exactly(12, 12), exactly(9, 9)]) fails :runs_short(1)
+}
+
+test "copies come out alike, where equal needs needn't" {
+  expect written(spareparts.plan(primes(2), [exactly(2, 7), exactly(1, 7)])) == ["7", "2 + 5"]
+  expect spareparts.plan(primes(2), [exactly(3, 7)]) fails :out_of_reach(0)
+
+  kit = kit_of([(7, 2), (2, 3), (5, 3)], [plus()])
+  expect written(spareparts.plan(kit, [exactly(3, 7)])) == ["2 + 5"]
+}
+
+test "the fewest parts are counted over every copy" {
+  expect written(spareparts.plan(primes(3), [exactly(2, 7), exactly(3, 7)])) == ["2 + 5", "7"]
+  expect written(spareparts.plan(primes(3), [exactly(3, 7), exactly(2, 7)])) == ["7", "2 + 5"]
+}
+
+test "a million copies are planned at once" {
+  plan = spareparts.plan(primes(10_000_000), [exactly(1_000_000, 12), exactly(1, 9)])
+  expect written(plan) == ["5 + 7", "2 + 7"]
+  expect picked(plan) == [(0, 1), (2, 1_000_000), (3, 1_000_001)]
 }
 
 fn gap(value: F64, target: F64) -> F64 { (value - target).abs() }
