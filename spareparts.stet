@@ -152,11 +152,20 @@ pub fn plan<T: Owned + Copy + Ordered, D: Owned + Copy + Ordered>(
   claim if fails :nan_target(at) { needs[at].goal.target != needs[at].goal.target }
   claim if fails :nan_tolerance(at) { needs[at].tolerance != needs[at].tolerance }
 
+  // Failing those, a need for no copies is always refused, and the first is named.
+  claim (fails :no_copies(_))
+    == (needs.any(need => need.copies == 0) and not has_nan_part and not has_nan_need)
+  claim if fails :no_copies(at) {
+    needs[at].copies == 0 and every earlier in needs[..at] { earlier.copies > 0 }
+  }
+
   if kit.stock.find_where(part => kits.is_nan(part.value)) is some(at) { fail :nan_part(at) }
   for at, need in needs {
     if kits.is_nan(need.goal.target) { fail :nan_target(at) }
     if kits.is_nan(need.tolerance) { fail :nan_tolerance(at) }
   }
+
+  if needs.find_where(need => need.copies == 0) is some(at) { fail :no_copies(at) }
 
   plans.plan_for(kit, needs, planner.best_expressions(kit, needs, extra_table_size))
 }

@@ -24,6 +24,7 @@ pub type NoPlan =
   | nan_part(Size)
   | nan_target(Size)
   | nan_tolerance(Size)
+  | no_copies(Size)
   | nan_distance(Size)
   | out_of_reach(Size)
   | runs_short(Size)
@@ -34,6 +35,7 @@ pub NoPlan is Shown {
       :nan_part(position) => "the part at position {position} of the stock isn't a number"
       :nan_target(need) => "the target of need {need} isn't a number"
       :nan_tolerance(need) => "the tolerance of need {need} isn't a number"
+      :no_copies(need) => "need {need} asks for no copies"
       :nan_distance(need) => "the distance from a value to the target of need {need} isn't a number"
       :out_of_reach(need) => "need {need} is out of reach, even with the whole stock to itself"
       :runs_short(need) =>

@@ -21,6 +21,7 @@ test "a failure says which part or need is at fault" {
   expect "{NoPlan.nan_part(3)}" == "the part at position 3 of the stock isn't a number"
   expect "{NoPlan.nan_target(1)}" == "the target of need 1 isn't a number"
   expect "{NoPlan.nan_tolerance(1)}" == "the tolerance of need 1 isn't a number"
+  expect "{NoPlan.no_copies(1)}" == "need 1 asks for no copies"
   expect "{NoPlan.nan_distance(1)}"
     == "the distance from a value to the target of need 1 isn't a number"
   expect "{NoPlan.out_of_reach(2)}" == "need 2 is out of reach, even with the whole stock to itself"

@@ -50,7 +50,7 @@ type Planner<T: Owned + Copy + Ordered, D: Owned + Copy + Ordered> {
   ids: Map<(Task, List<Int>), ProblemId> = Map(),
 }
 
-// Returns an expression for each need.
+// Returns an expression for each need. Each has to ask for at least one copy.
 pub fn best_expressions<T: Owned + Copy + Ordered, D: Owned + Copy + Ordered>(
   kit: Kit<T>,
   needs: [Need<T, D>],

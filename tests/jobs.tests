@@ -1,6 +1,6 @@
 // Jobs whose plans were worked out by hand.
 
-import spareparts { Goal, Kit, Need, Operation, Pick, Plan }
+import spareparts { Goal, Kit, Need, Operation, Part, Pick, Plan }
 import /src/samples { copies_of, kit_of, need_of, plus, times }
 import ./plans { expect_true_plan }
 
@@ -180,6 +180,26 @@ test "a NaN distance is refused, and names its need" {
   expect spareparts.plan(kit, [length(2.0, 0.0), length(F64.infinity(), 0.0)]) fails :nan_distance(
     1
   )
+}
+
+test "the first need for no copies is refused, before one that's out of reach" {
+  needs = [exactly(1, 100), exactly(0, 12), exactly(0, 9)]
+  expect spareparts.plan(primes(20), needs) fails :no_copies(1)
+}
+
+test "a need for no copies is refused after any NaN but a distance" {
+  kit = Kit<F64> {
+    ..floats([]),
+    stock: [2.0, 3.0, 5.0, 7.0].map(value => Part { value, quantity: 20 }),
+  }
+
+  needs: List<Need<F64, F64>> = [length(100.0, 0.0), copies_of(0, length(12.0, 0.0))]
+  expect spareparts.plan(kit, needs + [copies_of(0, length(9.0, nan))]) fails :nan_tolerance(2)
+  expect spareparts.plan(kit, needs + [length(nan, 0.0)]) fails :nan_target(2)
+  expect spareparts.plan(floats([nan]), needs) fails :nan_part(0)
+
+  endless = length(F64.infinity(), 0.0)
+  expect spareparts.plan(floats([F64.infinity()]), [endless] + needs) fails :no_copies(2)
 }
 
 fn gauge_blocks() -> Kit<Int> {
