@@ -5,7 +5,7 @@ import random
 import spareparts { Goal, Kit, Need, Operation }
 import ./floats
 import ./model { Spelled, expect_true_recipes, random_stock, some_of }
-import ./plans { expect_true_plan, random_needs }
+import ./plans { add_copies, expect_true_plan, random_needs }
 import ./whole_numbers
 
 // Makes most promises, whether or not they're true.
@@ -57,6 +57,7 @@ test "false promises can't make a plan overdraw the stock or miss a need" (seed:
   var kit = whole_numbers.random_kit(edit rng, kinds: 5, max_quantity: 3, operation_count: 2)
   var needs = random_needs(edit rng, kit, count: 3, max_parts: 3, whole_numbers.random_goal)
   for edit need in needs { overpromise(edit rng, edit kit, edit need.goal) }
+  if each(false, true) { add_copies(edit rng, edit kit, edit needs, max_copies: 4) }
   plan = spareparts.plan(kit, needs) catch :out_of_reach(_) | :runs_short(_) { return }
   expect_true_plan(kit, needs, plan)
 }

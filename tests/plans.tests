@@ -12,6 +12,8 @@ fn model_plan<T: Owned + Copy + Equal + Spelled, D: Owned + Copy + Ordered>(
   kit: Kit<T>,
   needs: [Need<T, D>],
 ) -> (Int, List<D>) fails NoPlan {
+  if needs.find_where(need => need.copies == 0) is some(at) { fail :no_copies(at) }
+
   options = needs.map(need => options_for(kit, need))
   if options.find_where(of_need => of_need.is_empty()) is some(at) { fail :out_of_reach(at) }
 
@@ -22,7 +24,7 @@ fn model_plan<T: Owned + Copy + Equal + Spelled, D: Owned + Copy + Ordered>(
     for drawn, distances in best {
       for (used, distance) in of_need {
         total = List.filled_by(used.size, part => drawn[part] + used[part])
-        if any part in 0..total.size { total[part] > kit.stock[part].quantity } { continue }
+        if not is_within(kit, total) { continue }
         longer = distances + [distance]
         if next.get(total) is some(rival) and rival <= longer { continue }
         next[total] = longer
@@ -36,7 +38,8 @@ fn model_plan<T: Owned + Copy + Equal + Spelled, D: Owned + Copy + Ordered>(
   best.map((drawn, distances) => (drawn.sum(), distances)).min() else panic("there's a plan")
 }
 
-// Each recipe that meets the need, as how many of each part it uses and its distance.
+// Each recipe that meets the need and can be built for all of its copies, as how many of each part
+// those use and its distance.
 fn options_for<T: Owned + Copy + Equal + Spelled, D: Owned + Copy + Ordered>(
   kit: Kit<T>,
   need: Need<T, D>,
@@ -45,10 +48,15 @@ fn options_for<T: Owned + Copy + Equal + Spelled, D: Owned + Copy + Ordered>(
     .flat_map(
       of_size => of_size.map(made => (made.used, need.goal.distance(made.value, need.goal.target)))
     )
-    .filter(((_, distance)) => distance <= need.tolerance)
+    .map(((used, distance)) => (used.map(count => count * need.copies), distance))
+    .filter(((used, distance)) => distance <= need.tolerance and is_within(kit, used))
 }
 
-// Builds the recipes one after another from one stock, and compares what's left with the plan.
+fn is_within<T: Owned>(kit: Kit<T>, used: [Int]) -> Bool {
+  every part in 0..used.size { used[part] <= kit.stock[part].quantity }
+}
+
+// Builds the copies one after another from one stock, and compares what's left with the plan.
 pub fn expect_true_plan<T: Owned + Copy + Equal + Spelled, D: Owned + Copy + Ordered>(
   kit: Kit<T>,
   needs: [Need<T, D>],
@@ -58,8 +66,10 @@ pub fn expect_true_plan<T: Owned + Copy + Equal + Spelled, D: Owned + Copy + Ord
   var rest = copy kit, picks = List<Pick>()
   for at, recipe in plan.recipes {
     expect recipe.part_count <= needs[at].max_parts and recipe.distance <= needs[at].tolerance
-    expect_true_recipes(rest, needs[at].goal, [recipe])
-    _ = build(edit rest, recipe.expression)
+    for _ in 0..needs[at].copies {
+      expect_true_recipes(rest, needs[at].goal, [recipe])
+      _ = build(edit rest, recipe.expression)
+    }
   }
 
   for position, part in kit.stock {
@@ -81,7 +91,7 @@ pub fn expect_best_plan<T: Owned + Copy + Ordered + Spelled, D: Owned + Copy + O
   }
 
   plan = spareparts.plan(kit, needs, extra_table_size)
-  expect plan.recipes.sum(recipe => recipe.part_count) == part_count
+  expect plan.picks.sum(pick => Int(pick.quantity)) == part_count
   expect plan.recipes.map(recipe => recipe.distance) == distances
   expect_true_plan(kit, needs, plan)
 }
@@ -120,6 +130,23 @@ pub fn random_needs<T: Owned + Copy + Equal + Spelled, D: Owned + Copy>(
   needs
 }
 
+// Asks for up to `max_copies` of each need, and adds to the stock so that there may be enough.
+pub fn add_copies<T: Owned, D: Owned>(
+  edit rng: random.Rng,
+  edit kit: Kit<T>,
+  edit needs: List<Need<T, D>>,
+  max_copies: Int,
+) {
+  for edit need in needs {
+    need.copies = if rng.below(3) == 0 { 1 } else { 1 + rng.below(max_copies) }
+  }
+
+  largest = needs.map(need => Int(need.copies)).max() else 1
+  for edit part in kit.stock {
+    part.quantity = max(part.quantity * largest + rng.below(2 * largest) - largest / 2, 0)
+  }
+}
+
 test "jobs of whole numbers match the model" (seed: u64) {
   var rng = random.new(seed)
   (kinds, max_quantity) = [(8, 1), (6, 2), (4, 4)][rng.below(3)]
@@ -139,4 +166,32 @@ test "jobs of stacks match the model" (seed: u64) {
   stock = random_stock(edit rng, List.filled_by(14, at => at + 1), kinds, max_quantity)
   kit = Kit<Int> { stock, operations: [plus()] }
   expect_best_plan(kit, random_needs(edit rng, kit, 2 + rng.below(3), 5, whole_numbers.random_goal))
+}
+
+test "jobs of whole numbers with copies match the model" (seed: u64) {
+  var rng = random.new(seed)
+  (kinds, max_quantity) = [(7, 1), (5, 2), (4, 3)][rng.below(3)]
+  var kit = whole_numbers.random_kit(edit rng, kinds, max_quantity, operation_count: 2)
+  var needs = random_needs(edit rng, kit, 2 + rng.below(3), 3, whole_numbers.random_goal)
+  add_copies(edit rng, edit kit, edit needs, [2, 4, 50][rng.below(3)])
+  if rng.below(20) == 0 { needs[rng.below(needs.size)].copies = 0 }
+  expect_best_plan(kit, needs)
+}
+
+test "jobs of floats with copies match the model" (seed: u64) {
+  var rng = random.new(seed)
+  var kit = floats.random_kit(edit rng, kinds: 4, operation_count: 2)
+  var needs = random_needs(edit rng, kit, 2 + rng.below(3), 3, floats.random_goal)
+  add_copies(edit rng, edit kit, edit needs, [2, 4, 50][rng.below(3)])
+  expect_best_plan(kit, needs)
+}
+
+test "jobs of stacks with copies match the model" (seed: u64) {
+  var rng = random.new(seed)
+  (kinds, max_quantity) = [(7, 1), (5, 2), (3, 5)][rng.below(3)]
+  stock = random_stock(edit rng, List.filled_by(14, at => at + 1), kinds, max_quantity)
+  var kit = Kit<Int> { stock, operations: [plus()] }
+  var needs = random_needs(edit rng, kit, 2 + rng.below(3), 4, whole_numbers.random_goal)
+  add_copies(edit rng, edit kit, edit needs, [2, 4, 50][rng.below(3)])
+  expect_best_plan(kit, needs)
 }
