@@ -105,12 +105,14 @@ fn Planner.problem(edit self, task: Task, stock: [Int], least: Total) -> Problem
 // the whole stock, and only counts a shortage that gets in the way of a solution. So one problem
 // serves for all the stocks that differ in parts that don't matter to it.
 fn Planner.look_up(edit self, task: Task, stock: [Int]) -> ProblemId {
+  // A need's copies take a part in equal shares, so a remainder doesn't matter to it either.
+  shares = if task is :one(need) { @needs[need].copies } else { 1 }
   var allowed = @kit.quantities(), least: Total = 1
   loop {
     id = @problem(task, allowed, least)
     :solved(solution) = @problems[id].progress else return id
     part = solution.shortage(stock, @setbacks) else return id
-    allowed[part] = stock[part]
+    allowed[part] = stock[part] - stock[part] % shares
     least = solution.part_count
   }
 }

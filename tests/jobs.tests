@@ -268,3 +268,31 @@ test "a job ends when nothing new can be made, however much is allowed" {
   expect spareparts.plan(kit, [need_of(8, 0, most)]) fails :out_of_reach(0)
   expect spareparts.plan(kit, [need_of(7, 0, most), need_of(7, 0, most)]) fails :runs_short(1)
 }
+
+test "copies that want the same parts are shared out at once, however many they are" {
+  copies = each(10, 1_000_000, most - 10)
+  kit = kit_of([(7, copies + 1), (2, most), (5, most)], [plus()])
+  needs = [copies, copies + 1].map(count => copies_of(count, need_of(7, 0, most)))
+  expect written(spareparts.plan(kit, needs)) == ["2 + 5", "7"]
+}
+
+test "copies can give up some of a part, and keep the rest" {
+  copies = each(3, 1_000_000)
+  kit = kit_of([(5, 2 * copies), (2, copies), (3, copies)], [plus()])
+  needs = [copies_of(copies, need_of(5, 0, 1)), copies_of(copies, need_of(10, 0, 3))]
+  expect spareparts.plan(kit, needs).recipes.map(recipe => recipe.part_count) == [1, 3]
+}
+
+// The many could have 33 + 38 in place of a 70, but the one has to be exact.
+test "one copy takes a long recipe, to save a part on each of many" {
+  kit = kit_of([(70, 1_000_000), (7, most), (33, most), (38, most)], [plus()])
+  (one, many) = (need_of(70, 0, most), copies_of(1_000_000, need_of(70, 1, most)))
+  expect spareparts.plan(kit, [one, many]).recipes.map(recipe => recipe.part_count) == [10, 1]
+}
+
+test "a job can take more parts in all than an Int can count" {
+  kit = kit_of(List.filled_by(200, at => (at, most)), [plus()])
+  plan = spareparts.plan(kit, List.filled_by(200, at => copies_of(most, need_of(at, 0, most))))
+  expect picked(plan) == List.filled_by(200, at => (at, most))
+  expect spareparts.plan(primes(20), [copies_of(most, need_of(7, 0, most))]) fails :out_of_reach(0)
+}

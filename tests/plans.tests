@@ -195,3 +195,20 @@ test "jobs of stacks with copies match the model" (seed: u64) {
   add_copies(edit rng, edit kit, edit needs, [2, 4, 50][rng.below(3)])
   expect_best_plan(kit, needs)
 }
+
+// There are too many to build one by one, and a search that counted up to them would never end.
+test "jobs with a great many copies match the model" (seed: u64) {
+  var rng = random.new(seed)
+  (kinds, max_quantity) = [(6, 1), (4, 2), (3, 4)][rng.below(3)]
+  var kit = whole_numbers.random_kit(edit rng, kinds, max_quantity, operation_count: 2)
+  var needs = random_needs(edit rng, kit, 2 + rng.below(3), 4, whole_numbers.random_goal)
+  add_copies(edit rng, edit kit, edit needs, max_copies: 1 << 50)
+  (part_count, distances) = model_plan(kit, needs) catch reason {
+    expect spareparts.plan(kit, needs) fails found and found == reason
+    return
+  }
+
+  plan = spareparts.plan(kit, needs)
+  expect plan.picks.sum(pick => Int(pick.quantity)) == part_count
+  expect plan.recipes.map(recipe => recipe.distance) == distances
+}
