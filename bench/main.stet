@@ -44,11 +44,13 @@ fn needs_for(
   take distance: fn(F64, F64) -> F64,
   tolerance: F64,
   max_parts: Size,
+  copies: Size = 1,
 ) -> List<Need<F64, F64>> {
   targets.map(target => Need<F64, F64> {
     goal: Goal { target: F64(target), distance, is_monotonic: true },
     max_parts,
     tolerance,
+    copies,
   })
 }
 
@@ -115,6 +117,18 @@ fn main() {
   for count in [8, 10] {
     equal = needs_for(List.filled(count, 1234), error_ppm, 1000.0, 8)
     time_job("144 resistors x 1, equal needs", kit_of(ohms, 1, wiring), equal)
+  }
+
+  million = 1_000_000
+  boards = needs_for(List.filled(8, 1234), error_ppm, 1000.0, 8, copies: million)
+  time_job("144 resistors x 1,000,000, a million copies", kit_of(ohms, million, wiring), boards)
+
+  // The one copy can't do without a 7, but that's only known once it has reached its limit.
+  var odd_one_out = kit_of([7, 4, 10], 10 * million, stacking)
+  odd_one_out.stock[0].quantity = million
+  for max_parts in [100, 1000] {
+    needs = needs_for([17], gap, 0.0, max_parts) + needs_for([7], gap, 1.0, 2, copies: million)
+    time_job("3 spacers, one copy against a million", odd_one_out, needs)
   }
 
   for (count, max_parts) in [(3, 6), (3, 87), (4, 6), (4, 7)] {
