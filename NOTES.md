@@ -1,7 +1,11 @@
 # Notes
 
 ## Open questions
-None.
+- Should a plan ever give up the fewest parts to be quick? Many copies shouldn't make a job slow,
+  but rule 8 can force that in one case: a need with few copies and a generous limit can't do
+  without a part, and a need with far more copies wants all of it. Every length up to the limit then
+  has to be ruled out before the many give way. For now rule 8 wins, and README.md lists such a job
+  as slow.
 
 ## Rules that must always hold
 1. No recipe uses more of a part than I have in stock.

@@ -86,22 +86,43 @@ left: [2, 1, 0, 0]
 The plan has the fewest parts in total. Among such plans, the first need is as close as it can be,
 then the second, and so on. The same input always gives the same plan.
 
-If there's no plan, it fails with the first of these cases of `NoPlan` that applies. Each holds a
-position, counted from 0, and prints as a sentence.
+### Several copies
+A need is for one copy unless it says `copies`. All of its copies are built from one recipe, where
+two equal needs in the list may come out differently. With a hundred of each of those resistors, as
+in demo/boards.stet:
+
+```stet
+plan = spareparts.plan(kit, [
+  Need { goal: ohms(1234.0), max_parts: 3, tolerance: 810.0, copies: 8 },
+])
+```
+```text
+1235.00 = 1000 + (470 || 470)
+take 16 of 470
+take 8 of 1000
+left: [100, 84, 92, 100]
+```
+The limit, the tolerance and all that the recipe reports are for a single copy. The pick list counts
+every copy, and so does the total that the plan keeps as low as it can.
+
+### When there's no plan
+A job fails with the first of these cases of `NoPlan` that applies. Each holds a position in your
+stock or your list of needs, counted from 0, and prints as a sentence.
 
 | Failure | What it names |
 |-|-|
 | `:nan_part` | A part in the stock that's NaN. |
 | `:nan_target`, `:nan_tolerance` | A need whose target or tolerance is NaN. |
+| `:no_copies` | The first need that asks for 0 copies. |
 | `:nan_distance` | A need whose search met a distance that's NaN. |
-| `:out_of_reach` | The first need that can't be met even with the whole stock to itself. |
+| `:out_of_reach` | The first need that has no one recipe for all of its copies, even with the whole stock to itself. |
 | `:runs_short` | The first need that can't be met together with all those before it. |
 
 ## The calls
 | Call | What it returns |
 |-|-|
 | `closest(kit, goal, max_parts)` | The recipes, shortest first, so the last is the closest. Each has an `expression`, a `part_count`, a `value` and a `distance`. It fails with `NotANumber` if a part, the target or a distance that it meets is NaN. |
-| `plan(kit, needs)` | A plan, with `recipes`, one for each need in order; `picks`, each `position` of the stock that's used, in order, with its `quantity`; and `left`, the kit for the next job. It fails with `NoPlan`. |
+| `plan(kit, needs)` | A plan, with `recipes`, one for each need in order; `picks`, each `position` of the stock that's used, in order, with its `quantity` for every copy; and `left`, the kit for the next job. It fails with `NoPlan`. |
 | `kit.format(expression)` | The expression as text. |
 | `kit.format_with(expression, name)` | The same, with your own name for each position in the stock. |
 | `kit.evaluate(expression)` | Its value, or none if one of its joins has no result. |
@@ -155,7 +176,8 @@ Two things can turn seconds into minutes:
 
 ### How long a job takes
 A job costs what the recipes that it has to try cost, so a generous limit is free when short recipes
-will do. These are from bench/main.stet too, and none took over 130 MB.
+will do. A need's copies share one search, however many they are. These times are from
+bench/main.stet too, and none took over 130 MB.
 
 | Stock | Needs | Limit | Outcome | Time |
 |-|-|-:|-|-:|
@@ -163,6 +185,7 @@ will do. These are from bench/main.stet too, and none took over 130 MB.
 | 144 resistors, 10 of each | 100, all different, within 1,000 ppm | 8 | 202 parts | 0.01 s |
 | 144 resistors, one of each | 8 of 1,234, within 1,000 ppm | 8 | 22 parts | 2 s |
 | 144 resistors, one of each | 10 of the same | 8 | 28 parts | 11 s |
+| 144 resistors, a million of each | 8 of the same, each for a million copies | 8 | 22 parts a set | 2 s |
 | 87 gauge blocks, one of each | 68,315, 68,325 and 68,335, exactly | 6 or 87 | 16 parts | 0.6 s |
 | 87 gauge blocks, one of each | Those and 68,345 | 6 | Runs short | 2.4 s |
 | 87 gauge blocks, one of each | Those and 68,345 | 7 | 24 parts | 23 s |
@@ -170,9 +193,15 @@ will do. These are from bench/main.stet too, and none took over 130 MB.
 These jobs are slow:
 - **Many needs that want the same scarce parts.** Each one more can multiply the time and the
   memory. Twelve needs of 1,234 from one of each resistor take three minutes and 1.2 GB, and 40 from
-  ten of each take 20 s.
+  ten of each take 20 s. It's worse if they ask for many different numbers of copies, since there
+  are then more ways to share a part out.
 - **A need that takes a long recipe,** by itself or once others have its parts. That costs about as
   much as `closest` does for that many parts, each time that the need is tried with other parts.
+- **A need with a generous limit that can't do without a part, if a need with far more copies wants
+  all of that part.** A long recipe for the few would beat one more part in each of the many, so
+  those lengths have to be ruled out, up to the limit. With three sizes of spacer and one copy
+  against a million, that takes 0.01 s for a limit of 100, and 10 s for 1,000. Give such a need a
+  limit that you'd really build.
 - **A job that can't be done, if its limits are generous.** Before it gives up on a need, it may
   have to try every length up to the limit. For 8 parts out of 144 resistors, that won't end in
   practice.
@@ -210,12 +239,14 @@ sorted and merged rightly, that the search uses your promises rightly, and that 
 soon. So is that it ends without a panic, and what `format` writes.
 
 **Proved of `plan`,** whether or not your promises are true:
-- The recipes together use no more of a part than is in stock. The pick list is just what they use,
-  and the kit that's left has the rest, with the same values and operations.
-- There's a recipe for each need, within its limit and its tolerance. Following it gives exactly its
-  reported value, and its distance and its number of parts are right too.
+- The recipes together, each built as many times as its need asks, use no more of a part than is in
+  stock. The pick list is just what they use, and the kit that's left has the rest, with the same
+  values and operations.
+- There's one recipe for each need, within its limit and its tolerance. Following it gives exactly
+  its reported value, and its distance and its number of parts are right too.
 - A NaN in the stock is always refused. Failing that, so is one in a target or a tolerance. The part
   or the need that's named really has one.
+- Failing those, a need for 0 copies is always refused, and the first is named.
 
 That the recipes are in stock and meet their needs is **checked on every call.** The plan is worked
 out afresh from its expressions, and the call would panic if they didn't pass.
@@ -230,7 +261,8 @@ checked for yours, repeat its claim on a function of your own that calls `closes
 The tests in tests/ compare the search with a model that tries every expression, on small random
 stocks of whole numbers, of floats (with rounding, infinities and NaN), and of records such as
 gears. Stacks of up to 24 parts are compared with a model of their own. Plans for up to five needs
-are compared with a model that tries every recipe for every need. What the proof about ends supposes
-is checked for every stack of four entries, with values from 1 to 4 and one or two of each. Other
-tests make false promises at random, or tell 0.0 from -0.0, and expect the first four rules of
-`closest` and the first two of `plan`.
+are compared with a model that tries every recipe for every need, and so are plans for up to four
+needs with as many as 2^50 copies each. What the proof about ends supposes is checked for every
+stack of four entries, with values from 1 to 4 and one or two of each. Other tests make false
+promises at random, or tell 0.0 from -0.0, and expect the first four rules of `closest` and the
+first two of `plan`.

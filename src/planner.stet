@@ -8,7 +8,8 @@
 // looked for while shorter ones might still do.
 //
 // Stocks and numbers of parts here count every copy. A step goes straight to the next total that
-// could work, so a million copies take no more steps than one.
+// could work, and doesn't count up to it. But while a need with many copies could give way, one
+// with few is tried at every length that would cost less in all.
 
 import ./expression { Expression }
 import ./kit { Kit }
