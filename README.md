@@ -262,7 +262,7 @@ The tests in tests/ compare the search with a model that tries every expression,
 stocks of whole numbers, of floats (with rounding, infinities and NaN), and of records such as
 gears. Stacks of up to 24 parts are compared with a model of their own. Plans for up to five needs
 are compared with a model that tries every recipe for every need, and so are plans for up to four
-needs with as many as 2^50 copies each. What the proof about ends supposes is checked for every
-stack of four entries, with values from 1 to 4 and one or two of each. Other tests make false
-promises at random, or tell 0.0 from -0.0, and expect the first four rules of `closest` and the
-first two of `plan`.
+needs with up to 50 copies each, or three with up to 2^50. What the proof about ends supposes is
+checked for every stack of four entries, with values from 1 to 4 and one or two of each. Other tests
+make false promises at random, or tell 0.0 from -0.0, and expect the first four rules of `closest`
+and the first two of `plan`.

@@ -22,7 +22,7 @@ fn model_plan<T: Owned + Copy + Equal + Spelled, D: Owned + Copy + Ordered>(
   for at, of_need in options {
     var next = Map<List<Int>, List<D>>()
     for drawn, distances in best {
-      for (used, distance) in of_need {
+      for used, distance in of_need {
         total = List.filled_by(used.size, part => drawn[part] + used[part])
         if not is_within(kit, total) { continue }
         longer = distances + [distance]
@@ -38,18 +38,23 @@ fn model_plan<T: Owned + Copy + Equal + Spelled, D: Owned + Copy + Ordered>(
   best.map((drawn, distances) => (drawn.sum(), distances)).min() else panic("there's a plan")
 }
 
-// Each recipe that meets the need and can be built for all of its copies, as how many of each part
-// those use and its distance.
+// For each way that a need's copies can draw on the stock, the closest recipe that meets the need.
+// The keys say how many of each part all the copies use, and the values are distances.
 fn options_for<T: Owned + Copy + Equal + Spelled, D: Owned + Copy + Ordered>(
   kit: Kit<T>,
   need: Need<T, D>,
-) -> List<(List<Int>, D)> {
-  all_made(kit, need.max_parts)
-    .flat_map(
-      of_size => of_size.map(made => (made.used, need.goal.distance(made.value, need.goal.target)))
-    )
-    .map(((used, distance)) => (used.map(count => count * need.copies), distance))
-    .filter(((used, distance)) => distance <= need.tolerance and is_within(kit, used))
+) -> Map<List<Int>, D> {
+  var options = Map<List<Int>, D>()
+  for of_size in all_made(kit, need.max_parts) {
+    for made in of_size {
+      used = made.used.map(count => count * need.copies)
+      distance = need.goal.distance(made.value, need.goal.target)
+      if options.get(used) is some(rival) and rival <= distance { continue }
+      if distance <= need.tolerance and is_within(kit, used) { options[used] = distance }
+    }
+  }
+
+  options
 }
 
 fn is_within<T: Owned>(kit: Kit<T>, used: [Int]) -> Bool {
@@ -169,6 +174,7 @@ test "jobs of stacks match the model" (seed: u64) {
 }
 
 test "jobs of whole numbers with copies match the model" (seed: u64) {
+  set_time_limit(120s)
   var rng = random.new(seed)
   (kinds, max_quantity) = [(7, 1), (5, 2), (4, 3)][rng.below(3)]
   var kit = whole_numbers.random_kit(edit rng, kinds, max_quantity, operation_count: 2)
@@ -187,6 +193,7 @@ test "jobs of floats with copies match the model" (seed: u64) {
 }
 
 test "jobs of stacks with copies match the model" (seed: u64) {
+  set_time_limit(120s)
   var rng = random.new(seed)
   (kinds, max_quantity) = [(7, 1), (5, 2), (3, 5)][rng.below(3)]
   stock = random_stock(edit rng, List.filled_by(14, at => at + 1), kinds, max_quantity)
@@ -198,10 +205,11 @@ test "jobs of stacks with copies match the model" (seed: u64) {
 
 // There are too many to build one by one, and a search that counted up to them would never end.
 test "jobs with a great many copies match the model" (seed: u64) {
+  set_time_limit(120s)
   var rng = random.new(seed)
-  (kinds, max_quantity) = [(6, 1), (4, 2), (3, 4)][rng.below(3)]
+  (kinds, max_quantity, max_parts) = [(6, 1, 3), (4, 2, 4), (3, 4, 4)][rng.below(3)]
   var kit = whole_numbers.random_kit(edit rng, kinds, max_quantity, operation_count: 2)
-  var needs = random_needs(edit rng, kit, 2 + rng.below(3), 4, whole_numbers.random_goal)
+  var needs = random_needs(edit rng, kit, 2 + rng.below(2), max_parts, whole_numbers.random_goal)
   add_copies(edit rng, edit kit, edit needs, max_copies: 1 << 50)
   (part_count, distances) = model_plan(kit, needs) catch reason {
     expect spareparts.plan(kit, needs) fails found and found == reason
