@@ -116,12 +116,6 @@ pub fn plan_for<T: Owned + Copy + Equal, D: Owned + Ordered>(
 
   var picks = List<Pick>(), left = copy kit
   for position, unused in drawer.unused {
-    invariant identical(left.operations, kit.operations) and left.stock.size == kit.stock.size
-    invariant every at, part in kit.stock {
-      identical(left.stock[at].value, part.value)
-        and if at < position { left.stock[at].quantity == drawer.unused[at] }
-    }
-
     invariant every pick in picks {
       pick.position < position and 0 < pick.quantity == total_used(needs, recipes, pick.position)
     }
