@@ -216,27 +216,25 @@ These jobs are slow:
 - A NaN in the stock or the target is always refused. The only other failure is for something that
   the stock can really make within `max_parts`, whose distance is NaN.
 
-The second and third are **checked on every call.** The search works out each promising recipe
-afresh from its expression, and passes over one that turns out no closer. It checks the stock again
-then too, and would panic, but it's proved that this check always passes.
+The second and third are **checked on every call:** a recipe is worked out afresh from its
+expression, and passed over if it turns out no closer.
 
-**That the recipes are the closest is only tested,** though these parts of it are proved:
+**That the recipes are the closest is only tested.** These steps toward it are proved:
 - The binary search leaves no value out. If the values are in order, it finds just where they cross
   the target.
-- A table only drops a way to make a value if one that it keeps could stand in for it, whatever
-  other parts a recipe uses. The exception is a join in a scarce stack.
-- A scarce stack, where your only operation is commutative and associative and a part can run out,
-  keeps fewer ways. There a dropped join has a stand-in at either end of a stack that's sorted by
-  position in the stock, and the ends are enough: if your promises are true, whatever the shortest
-  recipe for a value uses, one as short can be put together from kept ways (src/ends.stet). That's
-  proved for whole numbers with any such operation. It supposes that the tables were offered every
-  part and every join, and only compared ways of equal value, which is tested.
+- When a table drops one way to make a value, it keeps another that's in stock beside whatever else
+  the recipe uses. That the two really make the same value is only tested.
+- A scarce stack drops more than that. It's a kit whose only operation is commutative and
+  associative, and in which a part can run out. For whole numbers, and if your promises are true,
+  the ways that it keeps can still make every value from the fewest parts (src/ends.stet). That
+  proof supposes that the tables were offered every part and every join, and only compared ways of
+  equal value. Both are only tested.
 - If the stock can supply one of the kept ways for each of a recipe's operands, all at once, the
   search finds such a choice.
 
-The proofs stop there. It's only tested that every join that matters is tried, that the tables are
-sorted and merged rightly, that the search uses your promises rightly, and that it doesn't stop too
-soon. So is that it ends without a panic, and what `format` writes.
+It's only tested that every join that matters is tried, that the tables are sorted and merged
+rightly, that the search uses your promises rightly, and that it doesn't stop too soon. So is what
+`format` writes.
 
 **Proved of `plan`,** whether or not your promises are true:
 - The recipes together, each built as many times as its need asks, use no more of a part than is in
@@ -252,11 +250,14 @@ That the recipes are in stock and meet their needs is **checked on every call.**
 out afresh from its expressions, and the call would panic if they didn't pass.
 
 **That a plan is the best, and that a job is only refused when it can't be done, are only tested.**
-So are which need is named for that, what happens to a NaN distance, and that the check never
-panics.
+So are which need is named for that, and what happens to a NaN distance.
 
-The proofs are checked for `Int`, and for the types and functions in demo/ and bench/. To have one
-checked for yours, repeat its claim on a function of your own that calls `closest` or `plan`.
+**All of the proofs have two limits:**
+- They're about calls that return. That a call ends, and doesn't panic, is only tested.
+- They're checked for `Int`, and for the types and functions in demo/ and bench/. To have one
+  checked for yours, repeat its claim from spareparts.stet on a function of your own that calls
+  `closest` or `plan`. You can't import the helpers whose names start with `checked.` or `plans.`,
+  so write out what those say.
 
 The tests in tests/ compare the search with a model that tries every expression, on small random
 stocks of whole numbers, of floats (with rounding, infinities and NaN), and of records such as
