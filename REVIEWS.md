@@ -56,3 +56,53 @@ README.md names both of these. They use the 87 gauge blocks of bench/main.stet, 
   the 500 is smaller. It's refused in 1 s with limit 8, and 12 s with limit 10. With limit 20 I
   stopped it after five minutes. A caller gets no sign of progress, and can't bound the work but by
   the limit.
+
+## 2027-01-09, a second look, at df54b64
+The review above was mostly of `plan`, so this one is mostly of `closest`, and of the caller's own
+types. With true promises, no wrong answer turned up. There's one bug of time, and one way to get a
+wrong answer by a promise that README.md seems to allow.
+
+**What I tried,** from programs of their own that added the package:
+- 16,000 random kits against a model of my own, with 400,000 calls of `closest` and 80,000 jobs. All
+  agreed. The values were Ints, bytes, F32s with 0 and infinity, texts and fractions. The operations
+  included ones that tie a lot (max, gcd, a capped sum) or ignore an operand, and the distances
+  included one-sided and flat ones. Most targets were built from a known recipe.
+- Times with one thing changed: the limit, each promise, or `extra_table_size`. The kits were gears,
+  shims, weights, gauge blocks, up to 2,000 equal washers, and resistors with a 0-ohm link.
+- Decimals and Durations as values, a target of 0, and a distance that's NaN for some values.
+
+Times are for a built program, with up to four running at once on four cores.
+
+### Bug 3: a higher limit makes `closest` take a minute to reach the same exact hit
+**Input.** Shims of 1 to 40, one of each, as F64s. The operations are adding (commutative,
+associative and monotonic) and subtracting (monotonic). The distance is the absolute difference, and
+is promised to be monotonic. The target is 240, and the limit is 12.
+
+**Right answer.** Seven recipes, ending with 15 + 35 + 36 + 37 + 38 + 39 + 40, in about a second.
+That's the time with limit 7, and README.md says that the search "stops at an exact hit", so nothing
+longer has to be tried. `plan` finds that recipe in 1 s, whether its limit is 7, 12 or 40.
+
+**What it did.** It ended with that recipe after 64 s. Limits of 9, 10, 16 and 40 take 10, 27, 35
+and 24 s. With adding alone, not promised to be associative, as README.md advises for floats, it's
+0.2 s for limit 7 and 48 s for limit 12. README.md does say that the work grows with `max_parts`,
+but here every one of these searches ends at seven parts.
+
+### For the owner to decide
+- **Exact fractions get a wrong answer, with no warning, from promises that sound true.** Take
+  `data Ratio { top: Int, bottom: Int }`, in lowest terms, with `Ratio is Ordered`. The stock is one
+  each of 1/16, 1/8, 3/16, 1/4, 3/8, 1/2 and 3/4. The operation is `+`, and the distance is the
+  absolute difference, with every promise made. For a target of 1 and limit 2, `closest` lists 1/2
+  and 3/8 + 1/2, where 3/4 and 1/4 + 3/4 are right. `plan`, with tolerance 0, says that the need is
+  out of reach. With neither monotonic promise, both are right. Strictly those promises are false,
+  since a record's `<` goes field by field, and puts 1/2 before 1/16. But README.md says that any
+  type with `<` will do, and that `+` is monotonic. It never says that "grows" and "moves away" mean
+  by that `<`. A fraction is the natural type for inch sizes, and for SPEC.md's gear ratios.
+- **Equal parts listed one by one cost far more than README.md's "seconds into minutes" suggests.**
+  Take twelve 100-ohm resistors, with README.md's series, parallel and distance in ppm, a target of
+  314.159265 and limit 12. As one `Part` they take 0.001 s, and as twelve they take 56 s. Twenty, at
+  limit 15, take 0.06 s as one `Part`, and I stopped them after five minutes as twenty. A stock
+  that's read from a file with a row for each part would meet this.
+- **Six gears out of 40 are slow, as README.md says.** With the operations and target of
+  demo/gears.stet, and 20 to 99 teeth, they took 59 s, where six out of 25 took 0.4 s. For gears the
+  monotonic promises can also cost time, though README.md says that each promise makes it faster:
+  those 25 take 0.2 s without them.
