@@ -49,8 +49,8 @@ fn main() {
 1235.00 = 1000 + (470 || 470)
 1233.99 = 2200 || (470 + (2200 + (470 || (100 + 100))))
 ```
-Four and five parts get no closer than three, so they aren't listed. demo/ has this program, and one
-that picks a lathe's gears, with values of its own type.
+Four and five parts get no closer than three, so they aren't listed. demo/ has this program, and two
+with values of their own types: one picks a lathe's gears, and one stacks fractions of an inch.
 
 ## Planning a job
 A job is a list of needs. A recipe meets a need if it has at most `max_parts` parts, and its
@@ -128,7 +128,8 @@ stock or your list of needs, counted from 0, and prints as a sentence.
 | `kit.evaluate(expression)` | Its value, or none if one of its joins has no result. |
 
 An expression is `:part(position)` or `:join(operation, left, right)`, whose numbers are positions
-in the kit's two lists. Values and distances can be of any types that have `<`.
+in the kit's two lists. Values and distances can be of any types that have `<`. If yours is a
+record, read about its order under "Promises, and speed".
 
 An operation returns none for a pair that it can't join. Your operations and your distance may be
 tried on values that the stock can't make, such as `3 - 3` when there's only one 3. So use
@@ -137,9 +138,9 @@ If your functions treat equal values differently, as `1.0 / x` does 0.0 and -0.0
 or the best plan can be missed.
 
 ## Promises, and speed
-By default the search assumes nothing about your functions. Each promise makes it faster. Promises
-are believed, so a false one can make it miss the closest recipe or the best plan, or refuse a job
-that could be done. What it returns still keeps the proved rules below.
+By default the search assumes nothing about your functions. A promise usually makes it faster.
+Promises are believed, so a false one can make it miss the closest recipe or the best plan, or
+refuse a job that could be done. What it returns still keeps the proved rules below.
 
 | Promise | What you vouch for |
 |-|-|
@@ -148,9 +149,30 @@ that could be done. What it returns still keeps the proved rules below.
 | An operation's `is_monotonic` | With either value held still, the results only rise or only fall as the other grows. That's true of `+`, `-` and `*`, and of `/` by a positive number, but not of `(a - b).abs()`. |
 | The goal's `is_monotonic` | The distance never shrinks as a value moves away from the target. The search then stops at an exact hit. |
 
-The last two matter most, since together they let it use binary search. The work still grows
-exponentially with `max_parts`, so start at 4 and go up by one. These times are from
-bench/main.stet, on one core, with targets that can't be hit exactly. None took over 130 MB.
+**In both monotonic promises, "grows" and "moves away" go by your type's own `<`,** as do "rise",
+"fall" and "shrinks". A record compares field by field. So a fraction that's just a top and a bottom
+puts 1/2 before 1/16, and neither promise is true of it, even for adding. You'd get wrong answers,
+with no warning. Either keep fractions as whole numbers of one unit, such as sixteenths, or put
+their size first, as demo/fractions.stet does for its values and its distances:
+
+```stet
+data Fraction { size: F64, top: Int, bottom: Int }
+Fraction is Ordered
+
+// It's put in lowest terms, so that equal fractions compare equal.
+fn fraction(top: Int, bottom: Int) -> Fraction {
+  common = top.gcd(bottom)
+  Fraction { size: F64(top) / F64(bottom), top: top / common, bottom: bottom / common }
+}
+```
+Do the arithmetic on the tops and bottoms, and keep each bottom above zero. The order is then exact
+for tops and bottoms of up to ten million.
+
+The monotonic promises matter most, since together they let it use binary search. But they can cost
+time if your operations refuse most pairs: six gears out of 25 take twice as long with them.
+
+The work still grows exponentially with `max_parts`, so start at 4 and go up by one. These times are
+from bench/main.stet, on one core, with targets that can't be hit exactly. None took over 130 MB.
 
 | Stock | Operations | `max_parts` | Time |
 |-|-|-:|-:|

@@ -2,7 +2,8 @@
 
 import spareparts { Goal, Kit, Need, Operation, Part }
 
-data Fraction { top: Int, bottom: Int }
+// A record compares field by field, so the size has to come first for the promises to be true.
+data Fraction { size: F64, top: Int, bottom: Int }
 Fraction is Ordered
 
 Fraction is Shown {
@@ -14,7 +15,7 @@ Fraction is Shown {
 // It's put in lowest terms, so that equal fractions compare equal.
 fn fraction(top: Int, bottom: Int) -> Fraction {
   common = top.gcd(bottom)
-  Fraction { top: top / common, bottom: bottom / common }
+  Fraction { size: F64(top) / F64(bottom), top: top / common, bottom: bottom / common }
 }
 
 fn add(a: Fraction, b: Fraction) -> Fraction? {

@@ -7,7 +7,8 @@ pub data Goal<T: Owned, D: Owned> {
   // can't make, which may be the target itself.
   distance: fn(T, T) -> D,
   // Promises that the distance never shrinks as a value moves away from the target, up or down.
-  // The two sides needn't be measured alike.
+  // The two sides needn't be measured alike. That goes by each type's own `<`, which compares a
+  // record field by field.
   is_monotonic: Bool = false,
 }
 

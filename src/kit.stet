@@ -16,7 +16,8 @@ pub data Operation<T: Owned> {
   // Promises that (a op b) op c is always the same as a op (b op c), even in having no result.
   is_associative: Bool = false,
   // Promises that, with either value held still, the results move in only one direction as the
-  // other grows. They may rise or fall, stay level, and have gaps where there's no result.
+  // other grows. They may rise or fall, stay level, and have gaps where there's no result. All of
+  // that goes by T's own `<`, which compares a record field by field.
   is_monotonic: Bool = false,
 }
 
