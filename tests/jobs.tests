@@ -64,7 +64,7 @@ fn resistors(stock: [(F64, Int)]) -> Kit<F64> {
   ])
 }
 
-fn ohms(target: F64, tolerance: F64, max_parts: Size) -> Need<F64, F64> {
+pub fn ohms(target: F64, tolerance: F64, max_parts: Size) -> Need<F64, F64> {
   Need { goal: Goal { target, distance: error_ppm, is_monotonic: true }, max_parts, tolerance }
 }
 
@@ -223,8 +223,8 @@ const e24 = [
   10, 11, 12, 13, 15, 16, 18, 20, 22, 24, 27, 30, 33, 36, 39, 43, 47, 51, 56, 62, 68, 75, 82, 91,
 ]
 
-fn ten_of_each_resistor() -> Kit<F64> {
-  resistors(List.filled_by(144, at => (F64(e24[at % 24] * 10.pow(at / 24)), 10)))
+pub fn all_resistors(quantity: Int) -> Kit<F64> {
+  resistors(List.filled_by(144, at => (F64(e24[at % 24] * 10.pow(at / 24)), quantity)))
 }
 
 const most = 1 << 56
@@ -232,13 +232,13 @@ const most = 1 << 56
 test "a ladder of eight resistances takes 22 parts, however generous its limits" {
   max_parts = each(8, most)
   needs = List.filled_by(8, at => ohms(F64(1234 << at), 100.0, max_parts))
-  plan = spareparts.plan(ten_of_each_resistor(), needs)
+  plan = spareparts.plan(all_resistors(10), needs)
   expect plan.recipes.sum(recipe => recipe.part_count) == 22
   expect plan.recipes.map(recipe => recipe.distance) == [0.0, 0.0, 0.0, 0.0, 2.0, 0.0, 3.0, 21.0]
 }
 
 test "equal needs aren't tried in every order" {
-  plan = spareparts.plan(ten_of_each_resistor(), List.filled(30, ohms(1000.0, 0.0, most)))
+  plan = spareparts.plan(all_resistors(10), List.filled(30, ohms(1000.0, 0.0, most)))
   expect plan.recipes.sum(recipe => recipe.part_count) == 50
 }
 
