@@ -8,7 +8,7 @@ import ./model { Spelled, all_made, build, expect_true_recipes, random_stock }
 import ./whole_numbers
 
 // Returns the fewest parts that the job can take, and then the distances of its best plan.
-fn model_plan<T: Owned + Copy + Equal + Spelled, D: Owned + Copy + Ordered>(
+pub fn model_plan<T: Owned + Copy + Equal + Spelled, D: Owned + Copy + Ordered>(
   kit: Kit<T>,
   needs: [Need<T, D>],
 ) -> (Int, List<D>) fails NoPlan {
