@@ -21,8 +21,9 @@
    exactly its reported value.
 8. If my promises are true, I'm told that a job can't be done only when it can't, and no plan has
    fewer parts than the one I get, counting every copy.
-9. A job whose needs are all for one copy gets the same answer as it did before a need could ask for
-   more, and as fast.
+9. Among the plans with the fewest parts, the first need in my list is as close as it can be, then
+   the second, and so on. Where recipes or plans tie exactly, I may get any of them, but the same
+   input always gives the same one.
 
 ## Other rules
 - Two entries in the stock with equal values are separate parts, each with its own quantity.
@@ -31,7 +32,7 @@
 - A NaN distance is only refused if the stock can make that value. With a monotonic goal, the search
   may never meet it, and then lists the closest of the rest.
 - A join that gives NaN counts as having no result. Infinity is an ordinary value.
-- If recipes of one length tie, just one is listed. The same input always gives the same one.
+- If recipes of one length tie, just one is listed.
 - With nothing in stock, or a limit of 0 parts, the list is empty.
 - Evaluating or formatting an expression whose positions aren't in the kit is a panic.
 - A NaN in the stock is refused even if a job has no needs.

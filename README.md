@@ -198,13 +198,15 @@ Two things can turn seconds into minutes:
 
 ### How long a job takes
 A job costs what the recipes that it has to try cost, so a generous limit is free when short recipes
-will do. A need's copies share one search, however many they are. These times are from
-bench/main.stet too, and none took over 130 MB.
+will do. A need's copies share one search, however many they are. Needs that hardly compete for
+parts are quick, wherever they stand in the list. These times are from bench/main.stet too, and none
+took over 130 MB.
 
 | Stock | Needs | Limit | Outcome | Time |
 |-|-|-:|-|-:|
 | 144 resistors, 10 of each | 8, doubling from 1,234, within 100 ppm | 8 or 1,000 | 22 parts | 0.01 s |
 | 144 resistors, 10 of each | 100, all different, within 1,000 ppm | 8 | 202 parts | 0.01 s |
+| 144 resistors, one of each | 12 values and then the same 12, within 10,000 ppm | 3 | 36 parts | 0.01 s |
 | 144 resistors, one of each | 8 of 1,234, within 1,000 ppm | 8 | 22 parts | 2 s |
 | 144 resistors, one of each | 10 of the same | 8 | 28 parts | 11 s |
 | 144 resistors, a million of each | 8 of the same, each for a million copies | 8 | 22 parts a set | 2 s |

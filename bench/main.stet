@@ -114,6 +114,9 @@ fn main() {
 
   spread = List.filled_by(100, i => 100 + 137 * i)
   time_job("144 resistors x 10", kit_of(ohms, 10, wiring), needs_for(spread, error_ppm, 1000.0, 8))
+  channel = [180, 240, 330, 430, 560, 750, 1000, 1300, 1800, 2400, 3300, 4300]
+  stereo = needs_for(channel[..] + channel, error_ppm, 10_000.0, 3)
+  time_job("144 resistors x 1, two channels", kit_of(ohms, 1, wiring), stereo)
   for count in [8, 10] {
     equal = needs_for(List.filled(count, 1234), error_ppm, 1000.0, 8)
     time_job("144 resistors x 1, equal needs", kit_of(ohms, 1, wiring), equal)

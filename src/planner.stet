@@ -1,8 +1,11 @@
 // Shares one stock among the needs of a job.
 //
-// The last need and those before it are first solved apart, as if each side had the stock to
-// itself. If the two answers fit together, nothing is better. If a part runs short, then either the
-// last need takes less of it, or the others have to leave it that much, and both are tried.
+// Each need starts out in a team of its own. If the teams' best solutions all fit together, nothing
+// is better. Teams that run short of a part are merged, and solved as one.
+//
+// In a team, one need is set aside, and it and the others are first solved apart, as if each side
+// had the stock to itself. If a part then runs short, either that need takes less of it, or the
+// others have to leave it that much, and both are tried.
 //
 // The work is done in steps, each of which tries one more number of parts. So a long recipe isn't
 // looked for while shorter ones might still do.
@@ -15,23 +18,28 @@ import ./expression { Expression }
 import ./kit { Kit }
 import ./need { Need }
 import ./plan { NoPlan }
-import ./solution { Progress, Solution, Total }
+import ./rivalry { Rivalry }
+import ./solution { Choice, Progress, Solution, Total }
 
-// One need, by its position, or that many needs from the start of the job.
-type Task = one(Size) | first(Size)
+// One need, by its position, either alone or with the needs of a problem that has the whole stock.
+type Task { need: Size, others: ProblemId? = none }
 
-// A task, and how many of each part it may use.
-type Problem<T: Owned, D: Owned> { task: Task, stock: List<Int>, progress: Progress<T, D> }
+// A part that a task may use less of than there is in the whole stock.
+type Cap { part: Size, quantity: Int }
+
+// The caps are in the order of the stock.
+type Problem<T: Owned, D: Owned> { task: Task, caps: List<Cap>, progress: Progress<T, D> }
 
 type ProblemId = index of Planner.problems
 
-// How much of a stock a need may use, and how much all those before it may. The two can overlap.
+// How much of a stock a need may use, and how much the others may. The two can overlap.
 type Division {
   need: Size,
+  others: Task,
   stock: [Int],
   for_need: List<Int>,
   // The rest is reserved for the need. If it uses less than that, another division has the plan.
-  for_earlier: List<Int>,
+  for_others: List<Int>,
 }
 
 type NanDistance { need: Size }
@@ -47,8 +55,12 @@ type Planner<T: Owned + Copy + Ordered, D: Owned + Copy + Ordered> {
   // For each part, how many searches have failed while it was short. The part with the most is
   // settled first, as that rules out the most. Any order would give as good a plan.
   setbacks: List<Int>,
+  rivalry: Rivalry,
   problems: List<Problem<T, D>> = [],
-  ids: Map<(Task, List<Int>), ProblemId> = Map(),
+  ids: Map<(Task, List<Cap>), ProblemId> = Map(),
+  // The best solution for each team so far, and the stock that they leave between them.
+  teams: List<Frozen<Solution<T, D>>> = [],
+  unused: List<Int>,
 }
 
 // Returns an expression for each need. Each has to ask for at least one copy.
@@ -61,43 +73,79 @@ pub fn best_expressions<T: Owned + Copy + Ordered, D: Owned + Copy + Ordered>(
     fails :nan_distance(_) or fails :out_of_reach(_) or fails :runs_short(_)
   }
 
-  setbacks = List.filled(kit.stock.size, untried)
-  var planner = Planner<T, D> { kit, needs, extra_table_size, setbacks }
-  for at in 0..needs.size { _ = planner.solve(:one(at)) else fail :out_of_reach(at) }
-
-  var best = Frozen.of(Solution<T, D>.empty(kit.stock.size))
-  for at in 0..needs.size {
-    best = planner.solve(:first(at + 1)) else fail :runs_short(at)
+  var planner = Planner<T, D> {
+    kit,
+    needs,
+    extra_table_size,
+    setbacks: List.filled(kit.stock.size, untried),
+    rivalry: Rivalry(needs.size, kit.stock.size),
+    unused: kit.quantities(),
   }
 
-  best.recipes.map(recipe => recipe.expression)
+  for at in 0..needs.size { _ = planner.solve([at]) else fail :out_of_reach(at) }
+  for at in 0..needs.size {
+    if not planner.admit(at) { fail :runs_short(at) }
+  }
+
+  choices = planner.teams.flat_map(team => copy team.choices)
+  choices.sorted_by(choice => choice.need).map(choice => choice.recipe.expression)
 }
 
-// Returns none if the task can't be done with the whole stock.
-fn Planner.solve(edit self, task: Task) -> Frozen<Solution<T, D>>? fails NoPlan {
+// Adds the next need to the teams. Returns false if it can't be met together with those before it.
+fn Planner.admit(edit self, need: Size) -> Bool fails NoPlan {
   claim if fails { fails :nan_distance(_) }
 
-  id = @problem(task, @kit.quantities(), least: 1)
-  while @problems[id].progress is :at_least(_) {
-    @advance(id) catch nan { fail :nan_distance(nan.need) }
-  }
+  var members: List<Size> = [need]
+  loop {
+    // The new need stays last. The others are known to fit, so it's the likeliest to show at once
+    // that the team can't be done.
+    best = @solve(@rivalry.arrange(members)) else return false
+    short =
+      List.filled_by(@unused.size, part => part).filter(part => best.used[part] > @unused[part])
+    if short.is_empty() {
+      for part, count in best.used { @unused[part] -= count }
+      @teams.push(best)
+      return true
+    }
 
-  if @problems[id].progress is :solved(solution) { solution } else { none }
+    for at in reverse 0..@teams.size {
+      if short.all(part => @teams[at].used[part] == 0) { continue }
+
+      rivals = @teams.swap_remove(at)
+      for part, count in rivals.used { @unused[part] += count }
+      members.extend(rivals.choices.map(choice => choice.need))
+    }
+
+    members.sort()
+  }
 }
 
-// Finds a problem, or adds it. It's known to take at least `least` parts, if it has any needs.
-fn Planner.problem(edit self, task: Task, stock: [Int], least: Total) -> ProblemId {
-  key = (task, copy stock)
-  if @ids.get(key) is some(id) { return id }
+// Solves the first of the needs, then the first two, and so on. Returns none if they can't all be
+// met from the whole stock.
+fn Planner.solve(edit self, needs: [Size]) -> Frozen<Solution<T, D>>? fails NoPlan {
+  claim if fails { fails :nan_distance(_) }
 
-  progress: Progress<T, D> = if task is :first(0) {
-    :solved(Frozen.of(Solution<T, D>.empty(stock.size)))
-  } else {
-    :at_least(least)
+  var others: ProblemId? = none, best: Frozen<Solution<T, D>>? = none
+  for need in needs {
+    id = @problem(Task { need, others }, caps: [], least: 1)
+    while @problems[id].progress is :at_least(_) {
+      @advance(id) catch nan { fail :nan_distance(nan.need) }
+    }
+
+    :solved(solution) = @problems[id].progress else return none
+    (others, best) = (id, solution)
   }
 
+  best
+}
+
+// Finds a problem, or adds it. It's known to take at least `least` parts.
+fn Planner.problem(edit self, task: Task, caps: [Cap], least: Total) -> ProblemId {
+  key = (task, copy caps)
+  if @ids.get(key) is some(id) { return id }
+
   id = ProblemId(@problems.size)
-  @problems.push(Problem { task, stock, progress })
+  @problems.push(Problem { task, caps, progress: :at_least(least) })
   @ids[key] = id
   id
 }
@@ -107,13 +155,14 @@ fn Planner.problem(edit self, task: Task, stock: [Int], least: Total) -> Problem
 // serves for all the stocks that differ in parts that don't matter to it.
 fn Planner.look_up(edit self, task: Task, stock: [Int]) -> ProblemId {
   // A need's copies take a part in equal shares, so a remainder doesn't matter to it either.
-  shares = if task is :one(need) { @needs[need].copies } else { 1 }
-  var allowed = @kit.quantities(), least: Total = 1
+  shares = if task.others is none { @needs[task.need].copies } else { 1 }
+  var caps = List<Cap>(), least: Total = 1
   loop {
-    id = @problem(task, allowed, least)
+    id = @problem(task, caps, least)
     :solved(solution) = @problems[id].progress else return id
     part = solution.shortage(stock, @setbacks) else return id
-    allowed[part] = stock[part] - stock[part] % shares
+    cap = Cap { part, quantity: stock[part] - stock[part] % shares }
+    caps.insert(caps.partition_point(other => other.part < part), cap)
     least = solution.part_count
   }
 }
@@ -121,13 +170,15 @@ fn Planner.look_up(edit self, task: Task, stock: [Int]) -> ProblemId {
 // Tries the fewest parts that haven't been ruled out. That settles the problem, or rules those out.
 fn Planner.advance(edit self, id: ProblemId) fails NanDistance {
   :at_least(size) = @problems[id].progress else return
-  stock = copy @problems[id].stock
-  var best: Progress<T, D> = :impossible
-  match @problems[id].task {
-    :one(need) => best = @attempt(need, stock, size)
-    :first(_) if size > stock.sum(quantity => Total(quantity)) => {}
-    :first(count) => {
-      whole = Division { need: count - 1, stock, for_need: stock, for_earlier: stock }
+  var stock = @kit.quantities(), best: Progress<T, D> = :impossible
+  for cap in @problems[id].caps { stock[cap.part] = cap.quantity }
+  need = @problems[id].task.need
+  match @problems[id].task.others {
+    none => best = @attempt(need, stock, size)
+    some(_) if size > stock.sum(quantity => Total(quantity)) => {}
+    some(rest) => {
+      others = @problems[rest].task
+      whole = Division { need, others, stock, for_need: stock, for_others: stock }
 
       // allow(may-not-terminate): the problems that it advances in turn have fewer needs.
       @divide(whole, size, edit best)
@@ -155,7 +206,10 @@ fn Planner.attempt(edit self, need: Size, stock: [Int], size: Total) -> Progress
   }
 
   match attempt {
-    :met(recipe) => :solved(Frozen.of(Solution<T, D>.of(recipe, copies, stock.size)))
+    :met(recipe) => {
+      @rivalry.note_recipe(need, recipe.expression.pieces())
+      :solved(Frozen.of(Solution<T, D>.of(Choice { need, recipe }, copies, stock.size)))
+    }
     :try_longer => :at_least(Total(length + 1) * copies)
     :hopeless => :impossible
   }
@@ -169,13 +223,15 @@ fn Planner.divide(edit self, division: Division, size: Total, edit best: Progres
   if not apart.is_better_than(best) { return }
 
   if apart is :solved(both) and both.shortage(division.stock, @setbacks) is some(part) {
-    taken = both.recipes[division.need].expression.pieces().count(piece => piece == part)
+    taken = both.taken_by(division.need, part)
     copies = @needs[division.need].copies
     var giving_up = copy division, keeping = copy division
     giving_up.for_need[part] = (taken - 1) * copies
-    keeping.for_earlier[part] = division.stock[part] - taken * copies
+    keeping.for_others[part] = division.stock[part] - taken * copies
     @divide(giving_up, size, edit best)
-    @divide(keeping, size, edit best)
+
+    // If giving the part up cost nothing, keeping it can't be better.
+    if apart.is_better_than(best) { @divide(keeping, size, edit best) }
   } else {
     best = apart
   }
@@ -185,22 +241,21 @@ fn Planner.divide(edit self, division: Division, size: Total, edit best: Progres
 fn Planner.solve_apart(edit self, division: Division, size: Total) -> Progress<T, D>
     fails NanDistance {
   var reserved: Total = 0
-  for part, quantity in division.stock { reserved += quantity - division.for_earlier[part] }
+  for part, quantity in division.stock { reserved += quantity - division.for_others[part] }
   if reserved > Total(@needs[division.need].max_parts) * @needs[division.need].copies {
     return :impossible
   }
 
   loop {
-    ours = @look_up(:one(division.need), division.for_need)
-    theirs = @look_up(:first(division.need), division.for_earlier)
+    ours = @look_up(Task { need: division.need }, division.for_need)
+    theirs = @look_up(division.others, division.for_others)
     our_least = @problems[ours].progress.least() else return :impossible
     their_least = @problems[theirs].progress.least() else return :impossible
     least = max(our_least, reserved) + their_least
     if least > size { return :at_least(least) }
 
-    if @problems[ours].progress is :solved(last)
-        and @problems[theirs].progress is :solved(earlier) {
-      return :solved(Frozen.of(earlier.followed_by(last)))
+    if @problems[ours].progress is :solved(one) and @problems[theirs].progress is :solved(rest) {
+      return :solved(Frozen.of(rest.plus(one)))
     }
 
     // Both sides take a step, since one may go on for ever where the other soon proves impossible.

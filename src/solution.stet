@@ -5,10 +5,14 @@ import ./recipe { Recipe }
 // A number of parts, with every copy counted. A stock can hold more in all than an Int can.
 pub type Total = i128
 
+// The recipe for one need, which is given by its position in the job.
+pub data Choice<T: Owned, D: Owned> { need: Size, recipe: Recipe<T, D> }
+
 // A recipe for each of some needs, and how many of each part all their copies use between them.
 pub type Solution<T: Owned, D: Owned> {
-  pub readonly recipes: List<Frozen<Recipe<T, D>>>,
-  used: List<Int>,
+  // These are in the order of the job, whatever order they were made in.
+  pub readonly choices: List<Frozen<Choice<T, D>>>,
+  pub readonly used: List<Int>,
   pub readonly part_count: Total,
 }
 
@@ -19,23 +23,33 @@ pub type Progress<T: Owned, D: Owned> =
   | impossible
 
 // `kinds` is the number of positions in the stock.
-pub fn Solution.empty(kinds: Size) -> Solution<T, D> {
-  Solution { recipes: [], used: List.filled(kinds, 0), part_count: 0 }
-}
-
-pub fn Solution.of(take recipe: Recipe<T, D>, copies: Size, kinds: Size) -> Solution<T, D> {
+pub fn Solution.of(take choice: Choice<T, D>, copies: Size, kinds: Size) -> Solution<T, D> {
   var used = List.filled(kinds, 0)
-  for piece in recipe.expression.pieces() { used[piece] += copies }
-  part_count = Total(recipe.part_count) * copies
-  Solution { recipes: [Frozen.of(recipe)], used, part_count }
+  for piece in choice.recipe.expression.pieces() { used[piece] += copies }
+  part_count = Total(choice.recipe.part_count) * copies
+  Solution { choices: [Frozen.of(choice)], used, part_count }
 }
 
-pub fn Solution.followed_by(self, later: Solution<T, D>) -> Solution<T, D> {
+// Adds the solution for one more need.
+pub fn Solution.plus(self, one: Solution<T, D>) -> Solution<T, D> {
+  require one.choices.size == 1
+
+  at = @place_of(one.choices[0].need)
   Solution {
-    recipes: @recipes + later.recipes,
-    used: List.filled_by(@used.size, part => @used[part] + later.used[part]),
-    part_count: @part_count + later.part_count,
+    choices: @choices[..at] + one.choices + @choices[at..],
+    used: List.filled_by(@used.size, part => @used[part] + one.used[part]),
+    part_count: @part_count + one.part_count,
   }
+}
+
+// How many of a part go into each copy of one of its needs.
+pub fn Solution.taken_by(self, need: Size, part: Size) -> Int {
+  @choices[@place_of(need)].recipe.expression.pieces().count(piece => piece == part)
+}
+
+// Where a need's choice is, or would go.
+fn Solution.place_of(self, need: Size) -> Int {
+  @choices.partition_point(choice => choice.need < need)
 }
 
 // Returns a part that it uses more of than `stock` has. If there are several, it's the one that
@@ -69,7 +83,7 @@ pub fn Progress.is_better_than<T: Owned, D: Owned + Copy + Ordered>(
   ours = @least() else return false
   theirs = other.least() else return true
   if ours == theirs and self is :solved(a) and other is :solved(b) {
-    return a.recipes.map(recipe => recipe.distance) < b.recipes.map(recipe => recipe.distance)
+    return a.choices.map(it => it.recipe.distance) < b.choices.map(it => it.recipe.distance)
   }
 
   ours < theirs

@@ -109,3 +109,16 @@ test "needs that are linked in one long chain are planned in any order" (seed: u
   plan = spareparts.plan(kit, targets.map(target => need_of(target, 7, 1)))
   expect plan.recipes.map(recipe => recipe.distance) == plans.min()
 }
+
+// Each need is a washer and a spacer. Two needs suit each two spacers, and the closer washer is
+// the scarce one.
+test "a part that every need wants doesn't hide which of them are rivals" (seed: u64) {
+  var rng = random.new(seed), bases = List.filled_by(60, at => 1_000_000 + 1000 * (at / 2))
+  washers = 1 + rng.below(59)
+  spacers = List.filled_by(60, at => (bases[at] + at % 2, 1))
+  rng.shuffle(edit bases)
+  kit = kit_of(spacers + [(100, washers), (103, 60)], [plus()])
+  plan = spareparts.plan(kit, bases.map(base => need_of(base + 100, 5, 2)))
+  expect plan.recipes.map(recipe => recipe.distance)
+    == List.filled_by(60, at => Int(bases[..at].has(bases[at])) + 3 * Int(at >= washers))
+}
