@@ -202,13 +202,12 @@ test "a need for no copies is refused after any NaN but a distance" {
   expect spareparts.plan(floats([F64.infinity()]), [endless] + needs) fails :no_copies(2)
 }
 
-fn gauge_blocks() -> Kit<Int> {
-  one_of_each(
-    List.filled_by(9, at => 1001 + at)
-      + List.filled_by(49, at => 1010 + 10 * at)
-      + List.filled_by(19, at => 500 + 500 * at)
-      + List.filled_by(10, at => 10_000 + 10_000 * at)
-  )
+pub fn gauge_blocks(quantity: Int = 1) -> Kit<Int> {
+  sizes = List.filled_by(9, at => 1001 + at)
+    + List.filled_by(49, at => 1010 + 10 * at)
+    + List.filled_by(19, at => 500 + 500 * at)
+    + List.filled_by(10, at => 10_000 + 10_000 * at)
+  kit_of(sizes.map(size => (size, quantity)), [plus()])
 }
 
 test "three stacks come from one set of gauge blocks" {
