@@ -57,7 +57,7 @@ fn series(a: F64, b: F64) -> F64? { a + b }
 fn parallel(a: F64, b: F64) -> F64? { 1.0 / (1.0 / a + 1.0 / b) }
 fn error_ppm(ohms: F64, target: F64) -> F64 { ((ohms / target - 1.0).abs() * 1e6).round() }
 
-fn resistors(stock: [(F64, Int)]) -> Kit<F64> {
+pub fn resistors(stock: [(F64, Int)]) -> Kit<F64> {
   kit_of(stock, [
     Operation { symbol: "+", apply: series, is_commutative: true, is_monotonic: true },
     Operation { symbol: "||", apply: parallel, is_commutative: true, is_monotonic: true },

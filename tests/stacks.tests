@@ -9,7 +9,7 @@ import ./whole_numbers { random_goal }
 
 // Returns the distance of every stack, for each number of parts from 1 up. The order of a stack
 // doesn't matter, so each piece in turn is either put on top or left out.
-fn stack_distances(kit: Kit<Int>, goal: Goal<Int, Int>, max_parts: Int) -> List<List<Int>> {
+pub fn stack_distances(kit: Kit<Int>, goal: Goal<Int, Int>, max_parts: Int) -> List<List<Int>> {
   var by_size = List.filled(max_parts, Set<Int>())
   for part in kit.stock {
     for _ in 0..part.quantity {
@@ -25,7 +25,7 @@ fn stack_distances(kit: Kit<Int>, goal: Goal<Int, Int>, max_parts: Int) -> List<
   by_size.map(values => values.map(value => goal.distance(value, goal.target)))
 }
 
-fn expect_agreement(kit: Kit<Int>, goal: Goal<Int, Int>, max_parts: Int) {
+pub fn expect_agreement(kit: Kit<Int>, goal: Goal<Int, Int>, max_parts: Int) {
   expected = to_list(stack_distances(kit, goal, max_parts))
   for extra_table_size in [0, 100, 1_000_000] {
     recipes = spareparts.closest(kit, goal, max_parts, extra_table_size)
