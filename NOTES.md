@@ -1,11 +1,7 @@
 # Notes
 
 ## Open questions
-- Should a plan ever give up the fewest parts to be quick? Many copies shouldn't make a job slow,
-  but rule 8 can force that in one case: a need with few copies and a generous limit can't do
-  without a part, and a need with far more copies wants all of it. Every length up to the limit then
-  has to be ruled out before the many give way. For now rule 8 wins, and README.md lists such a job
-  as slow.
+None.
 
 ## Rules that must always hold
 1. No recipe uses more of a part than I have in stock.
@@ -20,10 +16,12 @@
 7. Every copy of a need is built from the same recipe. That recipe meets the need, and evaluates to
    exactly its reported value.
 8. If my promises are true, I'm told that a job can't be done only when it can't, and no plan has
-   fewer parts than the one I get, counting every copy.
+   fewer parts than the one I get, counting every copy. A plan never gives that up to be quick.
 9. Among the plans with the fewest parts, the first need in my list is as close as it can be, then
    the second, and so on. Where recipes or plans tie exactly, I may get any of them, but the same
    input always gives the same one.
+10. If my promises are true, a need is never called out of reach when a longer recipe within its
+    limit would meet it.
 
 ## Other rules
 - Two entries in the stock with equal values are separate parts, each with its own quantity.

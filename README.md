@@ -186,6 +186,11 @@ from bench/main.stet, on one core, with targets that can't be hit exactly. None 
 | 5 spacers, 20 of each | stacking | 60 | 0.2 s |
 | 5 spacers, 100 of each | stacking | 100 | 0.2 s |
 
+If you only stack parts that are all above zero, and make every promise, both calls stop at the
+length where every stack is too tall. A limit beyond that costs nothing. The package finds this out
+by trying your operation on the parts, so it goes on to the limit if one of them can make a stack
+smaller, as a negative shim or a resistor in parallel does.
+
 It keeps tables of what up to half of `max_parts` can make, however large they get. It adds tables
 for more parts while each stays within `extra_table_size`, an optional last argument of `closest`
 and `plan` that's 250,000 entries by default.
@@ -210,6 +215,7 @@ took over 130 MB.
 | 144 resistors, one of each | 8 of 1,234, within 1,000 ppm | 8 | 22 parts | 2 s |
 | 144 resistors, one of each | 10 of the same | 8 | 28 parts | 11 s |
 | 144 resistors, a million of each | 8 of the same, each for a million copies | 8 | 22 parts a set | 2 s |
+| 87 gauge blocks, one of each | 700, exactly | 87 | Out of reach | 0.001 s |
 | 87 gauge blocks, one of each | 68,315, 68,325 and 68,335, exactly | 6 or 87 | 16 parts | 0.6 s |
 | 87 gauge blocks, one of each | Those and 68,345 | 6 | Runs short | 2.4 s |
 | 87 gauge blocks, one of each | Those and 68,345 | 7 | 24 parts | 23 s |

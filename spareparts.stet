@@ -4,6 +4,7 @@ pub module
 
 import ./src/expression as expressions
 import ./src/goal as goals
+import ./src/height
 import ./src/kit as kits
 import ./src/need as wanted
 import ./src/plan as plans
@@ -99,6 +100,13 @@ pub fn closest<T: Owned + Copy + Ordered, D: Owned + Copy + Ordered>(
       recipes.size > 0 and recipes[0].part_count == 1
     }
 
+    to_beat = recipes.last()?.distance
+    if to_beat is some(bar)
+        and height.least_distance(kit, goal, size) is some(least)
+        and least >= bar {
+      break
+    }
+
     if tables.largest() < size / 2 { _ = tables.grow(kit, max_groups: none) }
     if has_room and tables.largest() < search.most_useful_table(kit, goal, size) {
       has_room = tables.grow(kit, extra_table_size)
@@ -106,7 +114,6 @@ pub fn closest<T: Owned + Copy + Ordered, D: Owned + Copy + Ordered>(
 
     if tables.is_complete() { break }
 
-    to_beat = recipes.last()?.distance
     recipe = search.best_of_size(kit, goal, tables, size, to_beat) else continue
     is_unbeatable = goal.is_unbeatable(recipe.distance)
     recipes.push(recipe)

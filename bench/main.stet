@@ -134,6 +134,11 @@ fn main() {
     time_job("3 spacers, one copy against a million", odd_one_out, needs)
   }
 
+  time_job(
+    "87 gauge blocks x 1, too thin",
+    kit_of(blocks, 1, stacking),
+    needs_for([700], gap, 0.0, 87),
+  )
   for (count, max_parts) in [(3, 6), (3, 87), (4, 6), (4, 7)] {
     lengths = needs_for(List.filled_by(count, i => 68_315 + 10 * i), gap, 0.0, max_parts)
     time_job("87 gauge blocks x 1", kit_of(blocks, 1, stacking), lengths)

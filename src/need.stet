@@ -1,6 +1,7 @@
 // One of the values that a job calls for, and the search for it alone.
 
 import ./goal { Goal, NotANumber }
+import ./height
 import ./kit { Kit }
 import ./recipe { Recipe }
 import ./search
@@ -32,6 +33,9 @@ internal fn Need.attempt<T: Owned + Copy + Ordered, D: Owned + Copy + Ordered>(
 
   longest = kit.usable_pieces(@max_parts)
   if size > longest { return :hopeless }
+  if height.least_distance(kit, @goal, size) is some(least) and least > @tolerance {
+    return :hopeless
+  }
 
   var tables = half_tables(kit, size, max_parts: size)
 
