@@ -1,0 +1,109 @@
+// Compares the times of searches that should cost about the same, and exits with 1 if they don't.
+// test/ratios.sh runs it. Only ratios are checked, so it doesn't matter how fast the machine is.
+
+import random
+import spareparts { Goal, Kit, Operation, Part }
+
+fn add(a: F64, b: F64) -> F64? { a + b }
+fn subtract(a: F64, b: F64) -> F64? { a - b }
+fn gap(value: F64, target: F64) -> F64 { (value - target).abs() }
+
+// Stacking is adding that's promised to be associative.
+type Joins = stacking | adding | stacking_or_subtracting
+
+// The target can be hit exactly, and that takes `part_count` parts.
+type Case { joins: Joins, values: List<Int>, quantity: Size, target: Int, part_count: Size }
+
+fn Case.kit(self) -> Kit<F64> {
+  var operations: List<Operation<F64>> = [
+    Operation {
+      symbol: "+",
+      apply: add,
+      is_commutative: true,
+      is_associative: @joins is not :adding,
+      is_monotonic: true,
+    },
+  ]
+
+  if @joins is :stacking_or_subtracting {
+    operations.push(Operation { symbol: "-", apply: subtract, is_monotonic: true })
+  }
+
+  Kit { stock: @values.map(value => Part { value: F64(value), quantity: @quantity }), operations }
+}
+
+fn Case.goal(self) -> Goal<F64, F64> {
+  Goal { target: F64(@target), distance: gap, is_monotonic: true }
+}
+
+fn Case.title(self) -> Text {
+  "{@target} by {@joins} from {@values.size} sizes x {@quantity}, in {@part_count} parts"
+}
+
+fn Case.time_closest(self, max_parts: Size) -> Duration {
+  start = Clock.monotonic()
+  recipes = spareparts.closest(@kit(), @goal(), max_parts) catch _ { panic("there's no NaN") }
+  if not (recipes.last() is some(hit) and hit.distance == 0.0 and hit.part_count == @part_count) {
+    panic("the closest recipes end with the hit")
+  }
+
+  Clock.monotonic() - start
+}
+
+// The target is the tallest that so many parts can make, so no fewer will do.
+fn random_case(edit rng: random.Rng, joins: Joins) -> Case {
+  (kinds, quantity, part_count) = match joins {
+    :stacking => (5, 10 + rng.below(30), 40 + rng.below(10))
+    :adding => (20 + rng.below(10), 1 + rng.below(2), 6 + rng.below(3))
+    :stacking_or_subtracting => (15 + rng.below(10), 1 + rng.below(2), 6 + rng.below(2))
+  }
+
+  step = if joins is :stacking { 60 } else { 2 }
+  values = List.filled_by(kinds, at => step * at + 1 + rng.below(step))
+  pieces = values.flat_map(value => List.filled(quantity, value))
+  Case { joins, values, quantity, target: pieces.last_items(part_count).sum(), part_count }
+}
+
+// Another program can hold up any one run, so a ratio has three tries.
+fn is_within(
+  factor: Int,
+  title: Str,
+  time_usual: fn() -> Duration,
+  time_other: fn() -> Duration,
+) -> Bool {
+  for _ in 0..3 {
+    (usual, other) = (time_usual(), time_other())
+    Console.print("{title}: {other.ms()} ms against {usual.ms()} ms")
+    if other <= usual * factor + 50ms { return true }
+  }
+
+  Console.print("FAILED: that's over {factor} times as long")
+  false
+}
+
+fn Case.ignores_limit(self, max_parts: Size) -> Bool {
+  is_within(
+    3,
+    "{@title()}, with limit {max_parts}",
+    () => @time_closest(@part_count),
+    () => @time_closest(max_parts),
+  )
+}
+
+fn main() -> u8 {
+  var rng = random.new(1)
+  for joins in Joins.all {
+    for _ in 0..4 {
+      drawn = random_case(edit rng, joins)
+      if not drawn.ignores_limit(1000) { return 1 }
+    }
+  }
+
+  shims = List.filled_by(40, at => at + 1)
+  for joins in [Joins.adding, :stacking_or_subtracting] {
+    seven = Case { joins, values: copy shims, quantity: 1, target: 240, part_count: 7 }
+    if not [9, 12, 40].all(max_parts => seven.ignores_limit(max_parts)) { return 1 }
+  }
+
+  0
+}
