@@ -63,7 +63,13 @@ pub fn Drawer.put_back(edit self, pieces: [Size]) {
 pub fn Drawer.has(self, pieces: [Size]) -> Bool {
   claim result == covers(@unused, pieces)
 
-  pieces.all(part => pieces.count(piece => piece == part) <= @unused[part])
+  for at, part in pieces {
+    // A long group is mostly runs of one part, and counting for each piece would be slow.
+    if at > 0 and pieces[at - 1] == part { continue }
+    if pieces.count(piece => piece == part) > @unused[part] { return false }
+  }
+
+  true
 }
 
 test "pieces are taken all together or not at all" {

@@ -213,18 +213,20 @@ fn Tables.merge<T: Owned + Copy + Ordered>(
 
   batch.sort_with((a, b) => a.value < b.value)
   known = rows.size
-  var rivals = List<GroupId>()
+  var rivals = List<GroupId>(), cursors = List.filled(@by_size.size, 0), cursor = 0
   for equals in batch.chunks_by(candidate => candidate.value) {
     prove (old self).are_candidates(equals)
     value = equals[0].value
-    found = find_row(rows[..known], value)
+    found = find_row(rows[..known], value, edit cursor)
 
     // Ways with fewer parts are rivals too, since a longer recipe for a value is never listed.
     rivals.clear()
-    for smaller in @by_size {
+    for index, smaller in @by_size {
       invariant @are_rivals(rivals)
 
-      if find_row(smaller, value) is some(at) { rivals.extend(smaller[at].ways) }
+      if find_row(smaller, value, edit cursors[index]) is some(at) {
+        rivals.extend(smaller[at].ways)
+      }
     }
 
     if found is some(at) { rivals.extend(rows[at].ways) }
@@ -296,7 +298,11 @@ fn Tables.add_if_needed(edit self, origin: Origin, edit ways: List<GroupId>) {
   if is_unneeded { @groups.truncate(@groups.count() - 1) } else { ways.push(way) }
 }
 
-fn find_row<T: Owned + Ordered>(rows: [Row<T>], value: T) -> Int? {
-  at = rows.partition_point(row => row.value < value)
+// Values are looked for in ascending order, so each search goes on from where the last one left
+// `at`.
+fn find_row<T: Owned + Ordered>(rows: [Row<T>], value: T, edit at: Int) -> Int? {
+  claim if result is some(found) { found < rows.size }
+
+  while at < rows.size and rows[at].value < value { at += 1 }
   if at < rows.size and rows[at].value == value { at } else { none }
 }
