@@ -191,7 +191,9 @@ length where every stack is too tall. A limit beyond that costs nothing. The pac
 by trying your operation on the parts, so it goes on to the limit if one of them can make a stack
 smaller, as a negative shim or a resistor in parallel does.
 
-It keeps tables of what up to half of `max_parts` can make, however large they get. It adds tables
+A search that stops at an exact hit takes about as long as it would with that length as its limit.
+
+It keeps tables of what up to half of a recipe's parts can make, however large they get. It adds tables
 for more parts while each stays within `extra_table_size`, an optional last argument of `closest`
 and `plan` that's 250,000 entries by default.
 

@@ -11,7 +11,7 @@ import ./src/plan as plans
 import ./src/planner
 import ./src/recipe as checked
 import ./src/search
-import ./src/tables as building
+import ./src/sweep as sweeping
 
 pub type Expression = expressions.Expression
 pub type Goal<T: Owned, D: Owned> = goals.Goal<T, D>
@@ -88,14 +88,17 @@ pub fn closest<T: Owned + Copy + Ordered, D: Owned + Copy + Ordered>(
   longest = kit.usable_pieces(max_parts)
   if longest == 0 { return [] }
 
-  var tables = building.Tables<T>.new(kit, longest), has_room = true, recipes = List<Recipe<T, D>>()
+  // Only a monotonic goal lets the search stop at an exact hit.
+  earliest_stop = if goal.is_monotonic { 1 } else { longest }
+  var sweep = sweeping.Sweep<T>.new(kit, earliest_stop, longest, extra_table_size)
+  var recipes = List<Recipe<T, D>>()
   for size in 1..=longest {
     invariant every recipe in recipes {
       checked.is_sound(kit, goal, recipe) and recipe.part_count < size
     }
 
     invariant if size == 1 {
-      recipes.size == 0 and tables.has_parts_of(kit) and tables.largest() == 1
+      recipes.size == 0 and sweep.tables.has_parts_of(kit) and sweep.tables.largest() == 1
     } else {
       recipes.size > 0 and recipes[0].part_count == 1
     }
@@ -107,14 +110,9 @@ pub fn closest<T: Owned + Copy + Ordered, D: Owned + Copy + Ordered>(
       break
     }
 
-    if tables.largest() < size / 2 { _ = tables.grow(kit, max_groups: none) }
-    if has_room and tables.largest() < search.most_useful_table(kit, goal, size) {
-      has_room = tables.grow(kit, extra_table_size)
-    }
+    if not sweep.prepare(kit, goal, size) { break }
 
-    if tables.is_complete() { break }
-
-    recipe = search.best_of_size(kit, goal, tables, size, to_beat) else continue
+    recipe = search.best_of_size(kit, goal, sweep.tables, size, to_beat) else continue
     is_unbeatable = goal.is_unbeatable(recipe.distance)
     recipes.push(recipe)
     if is_unbeatable { break }

@@ -16,7 +16,7 @@ pub type Tables<T: Owned> {
   pub readonly groups: Groups,
   pub readonly quantities: List<Int>,
   // The tables leave out ways that only a longer recipe than this could need.
-  max_parts: Size,
+  pub readonly max_parts: Size,
   // The kit only stacks, and a part can run out. The tables then leave out the joins that neither
   // end of a stack could need.
   keeps_only_ends: Bool,

@@ -1,0 +1,88 @@
+// Keeps the tables for a search that tries one number of parts after another.
+//
+// If a part can run out, tables keep more ways the longer the recipes that they're made for, and
+// that can cost far more than the search does. A search may stop well short of its limit, so its
+// tables are made for little more than its present size, and made again when it passes that.
+
+import ./goal { Goal }
+import ./kit { Kit }
+import ./search
+import ./tables { Tables }
+
+pub type Sweep<T: Owned> {
+  pub readonly tables: Tables<T>,
+  // The most parts that will ever be tried.
+  longest: Size,
+  extra_table_size: Size,
+  // The number of parts whose extra table was too large. Making it again would only add to it.
+  too_large: Int? = none,
+}
+
+// The search won't stop before it has reached `size` parts.
+pub fn Sweep.new<T: Owned + Copy + Ordered>(
+  kit: Kit<T>,
+  size: Size,
+  longest: Size,
+  extra_table_size: Size,
+) -> Sweep<T> {
+  require 1 <= size <= longest
+
+  Sweep { tables: Tables<T>.new(kit, horizon(kit, size, longest)), longest, extra_table_size }
+}
+
+// Gets the tables ready for recipes of `size` parts. Returns false if no recipe of that many parts
+// or more can make anything new.
+pub fn Sweep.prepare<T: Owned + Copy + Ordered, D: Owned>(
+  edit self,
+  kit: Kit<T>,
+  goal: Goal<T, D>,
+  size: Size,
+) -> Bool {
+  require 1 <= size <= @longest
+
+  if size > @tables.max_parts { @tables = Tables<T>.new(kit, horizon(kit, size, @longest)) }
+  @grow(kit, goal, size)
+
+  // They may only seem complete, since they leave out what a longer recipe could need.
+  if @tables.is_complete() and @tables.max_parts < @longest {
+    @tables = Tables<T>.new(kit, @longest)
+    @grow(kit, goal, size)
+  }
+
+  not @tables.is_complete()
+}
+
+// Adds the tables that the search can't do without, and then any that would save it time.
+fn Sweep.grow<T: Owned + Copy + Ordered, D: Owned>(
+  edit self,
+  kit: Kit<T>,
+  goal: Goal<T, D>,
+  size: Size,
+) {
+  while @tables.largest() < size / 2 { _ = @tables.grow(kit, max_groups: none) }
+  while @tables.largest() < search.most_useful_table(kit, goal, size) {
+    next = @tables.largest() + 1
+    if @too_large is some(too_large) and next >= too_large { break }
+    if not @tables.grow(kit, @extra_table_size) { @too_large = next }
+  }
+}
+
+// The longest recipe to make tables for, once a search has reached `size` parts. Any length from
+// `size` up gives the same answers.
+fn horizon<T: Owned>(kit: Kit<T>, size: Size, longest: Size) -> Size {
+  // For short recipes, each part more can treble the tables' cost. For long ones it adds little,
+  // and making them again for each length would cost more. Counting down from the limit keeps the
+  // last step from being a small one.
+  var step = longest
+  while step > size {
+    lower = step - max((step - 8) / 4, 1)
+    if lower < size { break }
+    step = lower
+  }
+
+  // Looking further is free until another part could run out. A stack's tables hardly change
+  // with a part that has run out three times over.
+  spent = if kit.only_stacks() { size / 3 } else { 0 }
+  scarcest = kit.quantities().filter(quantity => quantity > spent).min() else longest
+  if size <= scarcest { min(scarcest, longest) } else { step }
+}
