@@ -295,3 +295,11 @@ test "a job can take more parts in all than an Int can count" {
   expect picked(plan) == List.filled_by(200, at => (at, most))
   expect spareparts.plan(primes(20), [copies_of(most, need_of(7, 0, most))]) fails :out_of_reach(0)
 }
+
+// A job that made its tables afresh for each length would run out of steps.
+test "a job's only need can be one long stack" {
+  (quantity, max_parts, target, part_count) = each((50, 100, 21_785, 98), (1000, 300, 88_235, 282))
+  kit = kit_of([10, 25, 80, 125, 318].map(value => (value, quantity)), [plus()])
+  plan = spareparts.plan(kit, [need_of(target, 0, max_parts)])
+  expect plan.recipes.map(recipe => (recipe.value, recipe.part_count)) == [(target, part_count)]
+}
