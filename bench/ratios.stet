@@ -2,7 +2,7 @@
 // test/ratios.sh runs it. Only ratios are checked, so it doesn't matter how fast the machine is.
 
 import random
-import spareparts { Goal, Kit, Operation, Part }
+import spareparts { Goal, Kit, Need, Operation, Part }
 
 fn add(a: F64, b: F64) -> F64? { a + b }
 fn subtract(a: F64, b: F64) -> F64? { a - b }
@@ -50,6 +50,14 @@ fn Case.time_closest(self, max_parts: Size) -> Duration {
   Clock.monotonic() - start
 }
 
+fn Case.time_job(self, max_parts: Size) -> Duration {
+  start = Clock.monotonic()
+  need = Need { goal: @goal(), max_parts, tolerance: 0.0 }
+  plan = spareparts.plan(@kit(), [need]) catch _ { panic("the target can be hit") }
+  if plan.recipes[0].part_count != @part_count { panic("the plan has the fewest parts") }
+  Clock.monotonic() - start
+}
+
 // The target is the tallest that so many parts can make, so no fewer will do.
 fn random_case(edit rng: random.Rng, joins: Joins) -> Case {
   (kinds, quantity, part_count) = match joins {
@@ -90,12 +98,23 @@ fn Case.ignores_limit(self, max_parts: Size) -> Bool {
   )
 }
 
+fn Case.is_as_quick_in_a_job(self, max_parts: Size) -> Bool {
+  is_within(
+    2,
+    "{@title()}, as a job with limit {max_parts}",
+    () => @time_closest(max_parts),
+    () => @time_job(max_parts),
+  )
+}
+
 fn main() -> u8 {
   var rng = random.new(1)
   for joins in Joins.all {
     for _ in 0..4 {
       drawn = random_case(edit rng, joins)
       if not drawn.ignores_limit(1000) { return 1 }
+      if not drawn.is_as_quick_in_a_job(drawn.part_count) { return 1 }
+      if not drawn.is_as_quick_in_a_job(1000) { return 1 }
     }
   }
 
@@ -103,6 +122,12 @@ fn main() -> u8 {
   for joins in [Joins.adding, :stacking_or_subtracting] {
     seven = Case { joins, values: copy shims, quantity: 1, target: 240, part_count: 7 }
     if not [9, 12, 40].all(max_parts => seven.ignores_limit(max_parts)) { return 1 }
+  }
+
+  runs = [(50, 100, 21_785, 98), (100, 200, 43_935, 198), (1000, 300, 88_235, 282)]
+  for (quantity, max_parts, target, part_count) in runs {
+    long = Case { joins: :stacking, values: [10, 25, 80, 125, 318], quantity, target, part_count }
+    if not long.is_as_quick_in_a_job(max_parts) { return 1 }
   }
 
   0
