@@ -217,6 +217,7 @@ took over 130 MB.
 | 144 resistors, one of each | 8 of 1,234, within 1,000 ppm | 8 | 22 parts | 2 s |
 | 144 resistors, one of each | 10 of the same | 8 | 28 parts | 11 s |
 | 144 resistors, a million of each | 8 of the same, each for a million copies | 8 | 22 parts a set | 2 s |
+| 5 spacers, 50 of each | 21,785, exactly | 100 | 98 parts | 0.5 s |
 | 87 gauge blocks, one of each | 700, exactly | 87 | Out of reach | 0.001 s |
 | 87 gauge blocks, one of each | 68,315, 68,325 and 68,335, exactly | 6 or 87 | 16 parts | 0.6 s |
 | 87 gauge blocks, one of each | Those and 68,345 | 6 | Runs short | 2.4 s |
@@ -227,8 +228,9 @@ These jobs are slow:
   memory. Twelve needs of 1,234 from one of each resistor take three minutes and 1.2 GB, and 40 from
   ten of each take 20 s. It's worse if they ask for many different numbers of copies, since there
   are then more ways to share a part out.
-- **A need that takes a long recipe,** by itself or once others have its parts. That costs about as
-  much as `closest` does for that many parts, each time that the need is tried with other parts.
+- **A need that takes a long recipe.** By itself, that costs about as much as `closest` does. If it
+  competes with others, it costs that again each time that it's tried with other parts, and more if
+  several such needs take turns.
 - **A need with a generous limit that can't do without a part, if a need with far more copies wants
   all of that part.** A long recipe for the few would beat one more part in each of the many, so
   those lengths have to be ruled out, up to the limit. With three sizes of spacer and one copy

@@ -126,6 +126,9 @@ fn main() {
   boards = needs_for(List.filled(8, 1234), error_ppm, 1000.0, 8, copies: million)
   time_job("144 resistors x 1,000,000, a million copies", kit_of(ohms, million, wiring), boards)
 
+  spacers = kit_of([10, 25, 80, 125, 318], 50, stacking)
+  time_job("5 spacers x 50", spacers, needs_for([21_785], gap, 0.0, 100))
+
   // The one copy can't do without a 7, but that's only known once it has reached its limit.
   var odd_one_out = kit_of([7, 4, 10], 10 * million, stacking)
   odd_one_out.stock[0].quantity = million

@@ -4,7 +4,8 @@ import ./samples { kit_of, need_of, plus, times }
 const most = 1 << 56
 
 fn outcome(kit: Kit<Int>, need: Need<Int, Int>, size: Size) -> Text {
-  match need.attempt(kit, size, extra_table_size: each(0, 1000)) {
+  var trail: Trail<Int, Int>? = none
+  match need.attempt(kit, size, each(0, 1000), edit trail) {
     :met(recipe) => kit.format(recipe.expression)
     :try_longer => "try longer"
     :hopeless => "hopeless"
@@ -45,5 +46,7 @@ fn by_rule(a: Int, b: Int) -> Int? {
 test "a need isn't hopeless just because the tables for one size have nothing new" {
   kit = kit_of([(1, 2), (100, 4)], [Operation<Int> { symbol: "&", apply: by_rule }])
   expect outcome(kit, need_of(77, 0, 6), 5) == "try longer"
-  expect need_of(77, 0, 6).attempt(kit, 6, 1000) is :met(recipe) and recipe.value == 77
+  var trail: Trail<Int, Int>? = none
+  expect need_of(77, 0, 6).attempt(kit, 5, 1000, edit trail) is :try_longer
+  expect need_of(77, 0, 6).attempt(kit, 6, 1000, edit trail) is :met(recipe) and recipe.value == 77
 }

@@ -16,7 +16,7 @@
 
 import ./expression { Expression }
 import ./kit { Kit }
-import ./need { Need }
+import ./need { Need, Trail }
 import ./plan { NoPlan }
 import ./rivalry { Rivalry }
 import ./solution { Choice, Progress, Solution, Total }
@@ -61,6 +61,9 @@ type Planner<T: Owned + Copy + Ordered, D: Owned + Copy + Ordered> {
   // The best solution for each team so far, and the stock that they leave between them.
   teams: List<Frozen<Solution<T, D>>> = [],
   unused: List<Int>,
+  // Tables can be large, so only those of the last problem that was searched are kept.
+  searched: ProblemId? = none,
+  trail: Trail<T, D>? = none,
 }
 
 // Returns an expression for each need. Each has to ask for at least one copy.
@@ -174,7 +177,10 @@ fn Planner.advance(edit self, id: ProblemId) fails NanDistance {
   for cap in @problems[id].caps { stock[cap.part] = cap.quantity }
   need = @problems[id].task.need
   match @problems[id].task.others {
-    none => best = @attempt(need, stock, size)
+    none => {
+      if replace(edit @searched, id) != id { @trail = none }
+      best = @attempt(need, stock, size)
+    }
     some(_) if size > stock.sum(quantity => Total(quantity)) => {}
     some(rest) => {
       others = @problems[rest].task
@@ -195,7 +201,7 @@ fn Planner.attempt(edit self, need: Size, stock: [Int], size: Total) -> Progress
   var share = copy @kit
   for part, quantity in stock { share.stock[part].quantity = quantity / copies }
   length = Size((size + copies - 1) / copies)
-  attempt = @needs[need].attempt(share, length, @extra_table_size) catch _ {
+  attempt = @needs[need].attempt(share, length, @extra_table_size, edit @trail) catch _ {
     fail NanDistance { need }
   }
 

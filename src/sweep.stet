@@ -16,6 +16,7 @@ pub type Sweep<T: Owned> {
   extra_table_size: Size,
   // The number of parts whose extra table was too large. Making it again would only add to it.
   too_large: Int? = none,
+  lengths_tried: Int = 0,
 }
 
 // The search won't stop before it has reached `size` parts.
@@ -40,6 +41,7 @@ pub fn Sweep.prepare<T: Owned + Copy + Ordered, D: Owned>(
 ) -> Bool {
   require 1 <= size <= @longest
 
+  @lengths_tried += 1
   if size > @tables.max_parts { @tables = Tables<T>.new(kit, horizon(kit, size, @longest)) }
   @grow(kit, goal, size)
 
@@ -60,7 +62,11 @@ fn Sweep.grow<T: Owned + Copy + Ordered, D: Owned>(
   size: Size,
 ) {
   while @tables.largest() < size / 2 { _ = @tables.grow(kit, max_groups: none) }
-  while @tables.largest() < search.most_useful_table(kit, goal, size) {
+
+  // A stack's extra tables only pay for themselves over many lengths, and a job may try just one.
+  var useful = search.most_useful_table(kit, goal, size)
+  if kit.only_stacks() { useful = min(useful, 2 * @lengths_tried) }
+  while @tables.largest() < useful {
     next = @tables.largest() + 1
     if @too_large is some(too_large) and next >= too_large { break }
     if not @tables.grow(kit, @extra_table_size) { @too_large = next }

@@ -303,3 +303,9 @@ test "a job's only need can be one long stack" {
   plan = spareparts.plan(kit, [need_of(target, 0, max_parts)])
   expect plan.recipes.map(recipe => (recipe.value, recipe.part_count)) == [(target, part_count)]
 }
+
+test "a need that loses its one part can take a long stack instead" {
+  kit = kit_of([(21_785, 1)][..] + [10, 25, 80, 125, 318].map(value => (value, 50)), [plus()])
+  plan = spareparts.plan(kit, [need_of(21_785, 0, 100), need_of(21_785, 0, 1)])
+  expect plan.recipes.map(recipe => recipe.part_count) == [98, 1]
+}
