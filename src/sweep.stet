@@ -28,6 +28,9 @@ pub fn Sweep.new<T: Owned + Copy + Ordered>(
 ) -> Sweep<T> {
   require 1 <= size <= longest
 
+  claim result.tables.largest() == 1
+  claim result.tables.has_parts_of(kit) == kit.stock.any(part => part.quantity > 0)
+
   Sweep { tables: Tables<T>.new(kit, horizon(kit, size, longest)), longest, extra_table_size }
 }
 
@@ -40,6 +43,13 @@ pub fn Sweep.prepare<T: Owned + Copy + Ordered, D: Owned>(
   size: Size,
 ) -> Bool {
   require 1 <= size <= @longest
+
+  claim size / 2 <= @tables.largest()
+
+  // If there's any part, the search for a single one goes ahead.
+  claim if size == 1 and (old @tables).largest() == 1 and (old @tables).has_parts_of(kit) {
+    result and @tables.has_parts_of(kit)
+  }
 
   @lengths_tried += 1
   if size > @tables.max_parts { @tables = Tables<T>.new(kit, horizon(kit, size, @longest)) }
@@ -61,6 +71,9 @@ fn Sweep.grow<T: Owned + Copy + Ordered, D: Owned>(
   goal: Goal<T, D>,
   size: Size,
 ) {
+  claim size / 2 <= @tables.largest()
+  claim if size == 1 { identical(@tables, old @tables) }
+
   while @tables.largest() < size / 2 { _ = @tables.grow(kit, max_groups: none) }
 
   // A stack's extra tables only pay for themselves over many lengths, and a job may try just one.

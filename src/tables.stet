@@ -214,7 +214,9 @@ fn Tables.merge<T: Owned + Copy + Ordered>(
   batch.sort_with((a, b) => a.value < b.value)
   known = rows.size
   var rivals = List<GroupId>(), cursors = List.filled(@by_size.size, 0), cursor = 0
-  for equals in batch.chunks_by(candidate => candidate.value) {
+  for done, equals in batch.chunks_by(candidate => candidate.value) {
+    invariant if @largest() == 0 and known == 0 { (rows.size > 0) == (done > 0) }
+
     prove (old self).are_candidates(equals)
     value = equals[0].value
     found = find_row(rows[..known], value, edit cursor)
@@ -301,7 +303,7 @@ fn Tables.add_if_needed(edit self, origin: Origin, edit ways: List<GroupId>) {
 // Values are looked for in ascending order, so each search goes on from where the last one left
 // `at`.
 fn find_row<T: Owned + Ordered>(rows: [Row<T>], value: T, edit at: Int) -> Int? {
-  claim if result is some(found) { found < rows.size }
+  claim if result is some(found) { 0 <= found < rows.size }
 
   while at < rows.size and rows[at].value < value { at += 1 }
   if at < rows.size and rows[at].value == value { at } else { none }
