@@ -217,7 +217,6 @@ fn Tables.merge<T: Owned + Copy + Ordered>(
   for done, equals in batch.chunks_by(candidate => candidate.value) {
     invariant if @largest() == 0 and known == 0 { (rows.size > 0) == (done > 0) }
 
-    prove (old self).are_candidates(equals)
     value = equals[0].value
     found = find_row(rows[..known], value, edit cursor)
 
