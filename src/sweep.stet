@@ -44,7 +44,8 @@ pub fn Sweep.prepare<T: Owned + Copy + Ordered, D: Owned>(
 ) -> Bool {
   require 1 <= size <= @longest
 
-  claim size / 2 <= @tables.largest()
+  // The tables are large enough, and what they leave out is only what longer recipes could need.
+  claim size / 2 <= @tables.largest() and size <= @tables.max_parts
 
   // If there's any part, the search for a single one goes ahead.
   claim if size == 1 and (old @tables).largest() == 1 and (old @tables).has_parts_of(kit) {
@@ -89,6 +90,10 @@ fn Sweep.grow<T: Owned + Copy + Ordered, D: Owned>(
 // The longest recipe to make tables for, once a search has reached `size` parts. Any length from
 // `size` up gives the same answers.
 fn horizon<T: Owned>(kit: Kit<T>, size: Size, longest: Size) -> Size {
+  require size <= longest
+
+  claim size <= result <= longest
+
   // For short recipes, each part more can treble the tables' cost. For long ones it adds little,
   // and making them again for each length would cost more. Counting down from the limit keeps the
   // last step from being a small one.

@@ -58,7 +58,7 @@ const default_batch_size = 1 << 16
 pub fn Tables.new<T: Owned + Copy + Ordered>(kit: Kit<T>, max_parts: Size) -> Tables<T> {
   require max_parts >= 1
 
-  claim result.largest() == 1
+  claim result.largest() == 1 and result.max_parts == max_parts
   claim result.has_parts_of(kit) == kit.stock.any(part => part.quantity > 0)
 
   var tables = Tables<T> {
