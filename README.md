@@ -181,21 +181,22 @@ from bench/main.stet, on one core, with targets that can't be hit exactly. None 
 | 144 resistors, 10 of each | series, parallel | 5 | 4 s |
 | 72 resistors, 10 of each | series, parallel | 6 | 19 s |
 | 10 resistors, one of each | series, parallel | 8 | 0.3 s |
-| 87 gauge blocks, one of each | stacking | 6 | 0.2 s |
+| 87 gauge blocks, one of each | stacking | 6 | 0.04 s |
 | 32 shims, one of each | stacking | 32 | 0.06 s |
 | 5 spacers, 20 of each | stacking | 60 | 0.2 s |
-| 5 spacers, 100 of each | stacking | 100 | 0.2 s |
+| 5 spacers, 100 of each | stacking | 100 | 0.06 s |
 
 If you only stack parts that are all above zero, and make every promise, both calls stop at the
 length where every stack is too tall. A limit beyond that costs nothing. The package finds this out
 by trying your operation on the parts, so it goes on to the limit if one of them can make a stack
-smaller, as a negative shim or a resistor in parallel does.
+smaller, as a negative shim or a resistor in parallel does. It may also do so if your operation caps
+or refuses stacks that are less than twice your target.
 
 A search that stops at an exact hit takes about as long as it would with that length as its limit.
 
-It keeps tables of what up to half of a recipe's parts can make, however large they get. It adds tables
-for more parts while each stays within `extra_table_size`, an optional last argument of `closest`
-and `plan` that's 250,000 entries by default.
+It keeps tables of what up to half of a recipe's parts can make, however large they get. It adds
+tables for more parts while each stays within `extra_table_size`, an optional last argument of
+`closest` and `plan` that's 250,000 entries by default.
 
 Two things can turn seconds into minutes:
 - **Listing equal parts one by one.** They aren't pooled, so give them as one `Part` with a
@@ -219,26 +220,29 @@ took over 130 MB.
 | 144 resistors, a million of each | 8 of the same, each for a million copies | 8 | 22 parts a set | 2 s |
 | 5 spacers, 50 of each | 21,785, exactly | 100 | 98 parts | 0.5 s |
 | 87 gauge blocks, one of each | 700, exactly | 87 | Out of reach | 0.001 s |
-| 87 gauge blocks, one of each | 68,315, 68,325 and 68,335, exactly | 6 or 87 | 16 parts | 0.6 s |
-| 87 gauge blocks, one of each | Those and 68,345 | 6 | Runs short | 2.4 s |
-| 87 gauge blocks, one of each | Those and 68,345 | 7 | 24 parts | 23 s |
+| 87 gauge blocks, one of each | 68,315, 68,325 and 68,335, exactly | 6 or 87 | 16 parts | 0.5 s |
+| 87 gauge blocks, one of each | Those and 68,345 | 6 | Runs short | 1.6 s |
+| 87 gauge blocks, one of each | Those and 68,345 | 7 | 24 parts | 14 s |
 
-These jobs are slow:
+A plan never gives up the fewest parts to be quick. So these jobs are slow, as are any with equal
+parts listed one by one, or with a large set of gears:
 - **Many needs that want the same scarce parts.** Each one more can multiply the time and the
-  memory. Twelve needs of 1,234 from one of each resistor take three minutes and 1.2 GB, and 40 from
-  ten of each take 20 s. It's worse if they ask for many different numbers of copies, since there
-  are then more ways to share a part out.
+  memory. Twelve needs of 1,234 from one of each resistor take three minutes and 500 MB. So it is
+  with different needs that use up most of the parts near them: from that stock, two channels of 16
+  values take under a second, and two of 24 can take minutes. It's worse if they ask for many
+  different numbers of copies, since there are then more ways to share a part out.
 - **A need that takes a long recipe.** By itself, that costs about as much as `closest` does. If it
   competes with others, it costs that again each time that it's tried with other parts, and more if
   several such needs take turns.
 - **A need with a generous limit that can't do without a part, if a need with far more copies wants
   all of that part.** A long recipe for the few would beat one more part in each of the many, so
-  those lengths have to be ruled out, up to the limit. With three sizes of spacer and one copy
-  against a million, that takes 0.01 s for a limit of 100, and 10 s for 1,000. Give such a need a
-  limit that you'd really build.
+  those lengths have to be ruled out, up to the limit. Give such a need a limit that you'd really
+  build.
 - **A job that can't be done, if its limits are generous.** Before it gives up on a need, it may
   have to try every length up to the limit. For 8 parts out of 144 resistors, that won't end in
   practice.
+
+For stacks of parts above zero, those last two only go on until every stack is too tall.
 
 ## What's proved, checked and tested
 **Proved of `closest`,** whether or not your promises are true:
@@ -267,8 +271,8 @@ expression, and passed over if it turns out no closer.
   search finds such a choice.
 
 It's only tested that every join that matters is tried, that the tables are sorted and merged
-rightly, that the search uses your promises rightly, and that it doesn't stop too soon. So is what
-`format` writes.
+rightly, that the search uses your promises rightly, and that it doesn't stop too soon, as when it
+finds that every longer stack is too tall. So is what `format` writes.
 
 **Proved of `plan`,** whether or not your promises are true:
 - The recipes together, each built as many times as its need asks, use no more of a part than is in
@@ -301,3 +305,7 @@ needs with up to 50 copies each, or three with up to 2^50. What the proof about 
 checked for every stack of four entries, with values from 1 to 4 and one or two of each. Other tests
 make false promises at random, or tell 0.0 from -0.0, and expect the first four rules of `closest`
 and the first two of `plan`.
+
+**Speed is only tested.** Shuffled lists of 60 to 90 needs, and stacks with a limit of 2^56, have to
+get the best answers within a test's limit on steps. test/ratios.sh times exact hits at a high limit
+against their own length, and jobs of one need against `closest`.

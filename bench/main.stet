@@ -129,7 +129,7 @@ fn main() {
   spacers = kit_of([10, 25, 80, 125, 318], 50, stacking)
   time_job("5 spacers x 50", spacers, needs_for([21_785], gap, 0.0, 100))
 
-  // The one copy can't do without a 7, but that's only known once it has reached its limit.
+  // The one copy can't do without a 7, which is known once its stacks are all too tall.
   var odd_one_out = kit_of([7, 4, 10], 10 * million, stacking)
   odd_one_out.stock[0].quantity = million
   for max_parts in [100, 1000] {
