@@ -102,7 +102,8 @@ fn Planner.admit(edit self, need: Size) -> Bool fails NoPlan {
   loop {
     // The new need stays last. The others are known to fit, so it's the likeliest to show at once
     // that the team can't be done.
-    best = @solve(@rivalry.arrange(members)) else return false
+    best =
+      @solve(@rivalry.arrange(members, member => copy @needs[member].goal.target)) else return false
     short =
       List.filled_by(@unused.size, part => part).filter(part => best.used[part] > @unused[part])
     if short.is_empty() {

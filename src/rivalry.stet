@@ -14,7 +14,7 @@ type Wishes { recipe_count: Int = 0, keenness: Map<Int, F64> = Map() }
 type Demand { aside: F64 = 0.0, rest: F64 = 0.0 }
 
 // A new order loses the work that was done in the old one, so it has to be clearly better.
-const worthwhile_share = 0.8
+const tolerated_dispute = 1.25
 
 // `kinds` is the number of positions in the stock.
 pub fn Rivalry.new(need_count: Size, kinds: Size) -> Rivalry {
@@ -30,10 +30,23 @@ pub fn Rivalry.note_recipe(edit self, need: Size, pieces: [Int]) {
 }
 
 // Puts some needs in an order for setting them aside, which goes from last to first. The last one
-// stays last.
-pub fn Rivalry.arrange(self, needs: [Size]) -> List<Size> {
+// stays last. It's the first of three orders that's nearly as good as the third.
+//
+// Sorting by target foresees disputes that haven't come up yet, since needs with similar targets
+// tend to want the same parts. But that isn't so of every kit.
+pub fn Rivalry.arrange<T: Ordered>(self, needs: [Size], target_of: fn(Size) -> T) -> List<Size> {
   require needs.size > 0
 
+  last = needs.size - 1
+  by_target = needs[..last].sorted_by(need => target_of(need)) + needs[last..]
+  by_rivals = @rivals_together(needs)
+  bar = @total_dispute(by_rivals) * tolerated_dispute
+  if @total_dispute(needs) <= bar { return needs }
+  if @total_dispute(by_target) <= bar { by_target } else { by_rivals }
+}
+
+// After the last need, each one that's set aside is the one that adds least to the dispute.
+fn Rivalry.rivals_together(self, needs: [Size]) -> List<Size> {
   var demands = @demands(needs), rest = needs.reversed(), order = List<Size>(), next: Int? = 0
   while next is some(at) {
     need = rest.remove(at)
@@ -42,8 +55,7 @@ pub fn Rivalry.arrange(self, needs: [Size]) -> List<Size> {
     next = rest.find_min_by(other => @added_dispute(other, demands))
   }
 
-  order.reverse()
-  if @total_dispute(order) < worthwhile_share * @total_dispute(needs) { order } else { needs }
+  order.reversed()
 }
 
 // Adds up how much is in dispute after each need is set aside.
