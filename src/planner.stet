@@ -125,14 +125,16 @@ fn Planner.admit(edit self, need: Size) -> Bool fails NoPlan {
 }
 
 // Solves the first of the needs, then the first two, and so on. Returns none if they can't all be
-// met from the whole stock.
+// met from the whole stock, or it's found that they'd leave too few parts for the other teams.
 fn Planner.solve(edit self, needs: [Size]) -> Frozen<Solution<T, D>>? fails NoPlan {
   claim if fails { fails :nan_distance(_) }
 
+  // The other teams might take different parts, but they can't take fewer.
+  room = @unused.sum(quantity => Total(quantity))
   var others: ProblemId? = none, best: Frozen<Solution<T, D>>? = none
   for need in needs {
     id = @problem(Task { need, others }, caps: [], least: 1)
-    while @problems[id].progress is :at_least(_) {
+    while @problems[id].progress is :at_least(size) and size <= room {
       @advance(id) catch nan { fail :nan_distance(nan.need) }
     }
 

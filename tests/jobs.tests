@@ -309,3 +309,14 @@ test "a need that loses its one part can take a long stack instead" {
   plan = spareparts.plan(kit, [need_of(21_785, 0, 100), need_of(21_785, 0, 1)])
   expect plan.recipes.map(recipe => recipe.part_count) == [98, 1]
 }
+
+// Trying every way to share the parts among the needs that compete would run out of steps.
+test "a job runs short once it takes more parts than there are, counting every need's" {
+  values = [19, 26, 25, 34, 17, 12, 29, 7, 3, 30, 20, 5, 22, 15, 32]
+  quantities = [1, 3, 1, 2, 3, 1, 2, 2, 2, 1, 1, 1, 1, 1, 3]
+  kit = kit_of(List.filled_by(15, at => (values[at], quantities[at])), [plus()])
+  wanted = [(97, 1), (97, 1), (3, 3), (6, 0), (111, 1), (139, 0), (49, 1), (44, 1), (3, 0), (44, 1)]
+  var needs = wanted.map(((target, tolerance)) => need_of(target, tolerance, 5))
+  for edit need in needs { need.goal.is_monotonic = false }
+  expect spareparts.plan(kit, needs) fails :runs_short(7)
+}
