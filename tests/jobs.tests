@@ -38,6 +38,13 @@ test "the first need is the closest, even if it's the more tolerant" {
   expect written(plan) == ["10", "11"]
 }
 
+test "the order of the list decides which needs come closest" {
+  kit = one_of_each([10, 20, 30, 40])
+  needs = [need_of(20, 10, 1), need_of(30, 10, 1), need_of(25, 5, 1)]
+  expect written(spareparts.plan(kit, needs)) == ["20", "40", "30"]
+  expect written(spareparts.plan(kit, needs.reversed())) == ["20", "30", "10"]
+}
+
 test "the stock runs short at the first need that can't join those before it" {
   needs = [5, 12, 7, 2].map(target => need_of(target, 0, 2))
   expect spareparts.plan(one_of_each([2, 3, 5, 7]), needs) fails :runs_short(2)
@@ -147,6 +154,21 @@ test "the fewest parts are counted over every copy" {
   expect written(spareparts.plan(primes(3), [exactly(3, 7), exactly(2, 7)])) == ["7", "2 + 5"]
 }
 
+test "copies give a need no more weight when plans tie on parts" {
+  kit = kit_of([(10, 2), (11, 2)], [plus()])
+  (single, pair) = (need_of(10, 1, 1), copies_of(2, need_of(10, 1, 1)))
+  expect written(spareparts.plan(kit, [single, pair])) == ["10", "11"]
+  expect written(spareparts.plan(kit, [pair, single])) == ["10", "11"]
+}
+
+test "a recipe can be spread over equal entries, but copies can't" {
+  plan = spareparts.plan(one_of_each([5, 5]), [exactly(1, 10)])
+  expect written(plan) == ["5 + 5"]
+  expect picked(plan) == [(0, 1), (1, 1)]
+  expect spareparts.plan(one_of_each([5, 5]), [exactly(2, 5)]) fails :out_of_reach(0)
+  expect picked(spareparts.plan(kit_of([(5, 2)], [plus()]), [exactly(2, 5)])) == [(0, 2)]
+}
+
 test "a million copies are planned at once" {
   plan = spareparts.plan(primes(10_000_000), [exactly(1_000_000, 12), exactly(1, 9)])
   expect written(plan) == ["5 + 7", "2 + 7"]
@@ -180,6 +202,31 @@ test "a NaN distance is refused, and names its need" {
   expect spareparts.plan(kit, [length(2.0, 0.0), length(F64.infinity(), 0.0)]) fails :nan_distance(
     1
   )
+}
+
+test "a NaN distance isn't met if an earlier need is out of reach" {
+  kit = floats([2.0, F64.infinity()])
+  (far, endless) = (length(100.0, 0.0), length(F64.infinity(), 0.0))
+  expect spareparts.plan(kit, [far, endless]) fails :out_of_reach(0)
+  expect spareparts.plan(kit, [endless, far]) fails :nan_distance(0)
+}
+
+test "a job that's met early doesn't fail for a NaN distance that the closest recipes meet" {
+  var kit = floats([1e308])
+  kit.stock[0].quantity = 2
+  need = length(F64.infinity(), tolerance: F64.infinity())
+  expect spareparts.closest(kit, need.goal, 2) fails :distance
+  expect spareparts.plan(kit, [need]).recipes.map(recipe => recipe.part_count) == [1]
+}
+
+test "a NaN part that can't be used is refused, and only a job names it before a NaN target" {
+  var kit = floats([3.0, nan])
+  kit.stock[1].quantity = 0
+  expect spareparts.closest(kit, length(5.0, 0.0).goal, 0) fails :part(1)
+
+  need = Need { ..length(nan, 0.0), max_parts: 0 }
+  expect spareparts.closest(kit, need.goal, 0) fails :target
+  expect spareparts.plan(kit, [need]) fails :nan_part(1)
 }
 
 test "the first need for no copies is refused, before one that's out of reach" {

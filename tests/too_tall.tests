@@ -18,6 +18,13 @@ test "the closest to a stack that's too thin is one block" {
   expect recipes.map(recipe => recipe.value) == [500]
 }
 
+test "a stack that's taller than its target still counts, if it's close enough" {
+  kit = kit_of([(10, 50)], [plus()])
+  expect spareparts.closest(kit, near(27), 87).map(recipe => recipe.value) == [10, 20, 30]
+  expect parts_for(kit, need_of(27, 3, 87)) == 3
+  expect spareparts.plan(kit, [need_of(27, 2, 87)]) fails :out_of_reach(0)
+}
+
 test "a need that can't do without a thin block gets it, though many copies want it" {
   needs = [need_of(1005, 0, 87), copies_of(24, need_of(11_005, 0, 87))]
   plan = spareparts.plan(gauge_blocks(24), needs)
