@@ -4,13 +4,11 @@ pub module
 
 import ./src/expression as expressions
 import ./src/goal as goals
-import ./src/height
 import ./src/kit as kits
 import ./src/need as wanted
 import ./src/plan as plans
 import ./src/planner
 import ./src/recipe as checked
-import ./src/search
 import ./src/sweep as sweeping
 
 pub type Expression = expressions.Expression
@@ -85,37 +83,16 @@ pub fn closest<T: Owned + Copy + Ordered, D: Owned + Copy + Ordered>(
   if kits.is_nan(goal.target) { fail :target }
   if kit.stock.find_where(part => kits.is_nan(part.value)) is some(at) { fail :part(at) }
 
-  longest = kit.usable_pieces(max_parts)
-  if longest == 0 { return [] }
-
-  // Only a monotonic goal lets the search stop at an exact hit.
-  earliest_stop = if goal.is_monotonic { 1 } else { longest }
-  var sweep = sweeping.Sweep<T>.new(kit, earliest_stop, longest, extra_table_size)
+  var sweep = sweeping.Sweep<T, D>.new(kit, goal, 1, max_parts, none, extra_table_size)
   var recipes = List<Recipe<T, D>>()
-  for size in 1..=longest {
+  while sweep.next_size is not none {
     invariant every recipe in recipes {
-      checked.is_sound(kit, goal, recipe) and recipe.part_count < size
+      checked.is_sound(kit, goal, recipe)
+        and recipe.part_count <= max_parts
+        and if sweep.next_size is some(size) { recipe.part_count < size }
     }
 
-    invariant if size == 1 {
-      recipes.size == 0 and sweep.tables.has_parts_of(kit) and sweep.tables.largest() == 1
-    } else {
-      recipes.size > 0 and recipes[0].part_count == 1
-    }
-
-    to_beat = recipes.last()?.distance
-    if to_beat is some(bar)
-        and height.least_distance(kit, goal, size) is some(least)
-        and least >= bar {
-      break
-    }
-
-    if not sweep.prepare(kit, goal, size) { break }
-
-    recipe = search.best_of_size(kit, goal, sweep.tables, size, to_beat) else continue
-    is_unbeatable = goal.is_unbeatable(recipe.distance)
-    recipes.push(recipe)
-    if is_unbeatable { break }
+    if sweep.step(kit, goal) is some(recipe) { recipes.push(recipe) }
   }
 
   recipes

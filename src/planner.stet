@@ -16,10 +16,11 @@
 
 import ./expression { Expression }
 import ./kit { Kit }
-import ./need { Need, Trail }
+import ./need { Need }
 import ./plan { NoPlan }
 import ./rivalry { Rivalry }
 import ./solution { Choice, Progress, Solution, Total }
+import ./sweep { Sweep }
 
 // One need, by its position, either alone or with the needs of a problem that has the whole stock.
 type Task { need: Size, others: ProblemId? = none }
@@ -61,9 +62,8 @@ type Planner<T: Owned + Copy + Ordered, D: Owned + Copy + Ordered> {
   // The best solution for each team so far, and the stock that they leave between them.
   teams: List<Frozen<Solution<T, D>>> = [],
   unused: List<Int>,
-  // Tables can be large, so only those of the last problem that was searched are kept.
-  searched: ProblemId? = none,
-  trail: Trail<T, D>? = none,
+  // Tables can be large, so this only ever has the sweep of the last problem that was searched.
+  sweeps: Map<ProblemId, Sweep<T, D>> = Map(),
 }
 
 // Returns an expression for each need. Each has to ask for at least one copy.
@@ -180,10 +180,7 @@ fn Planner.advance(edit self, id: ProblemId) fails NanDistance {
   for cap in @problems[id].caps { stock[cap.part] = cap.quantity }
   need = @problems[id].task.need
   match @problems[id].task.others {
-    none => {
-      if replace(edit @searched, id) != id { @trail = none }
-      best = @attempt(need, stock, size)
-    }
+    none => best = @attempt(id, stock, size)
     some(_) if size > stock.sum(quantity => Total(quantity)) => {}
     some(rest) => {
       others = @problems[rest].task
@@ -197,31 +194,35 @@ fn Planner.advance(edit self, id: ProblemId) fails NanDistance {
   @problems[id].progress = best
 }
 
-fn Planner.attempt(edit self, need: Size, stock: [Int], size: Total) -> Progress<T, D>
+// Takes one step in the search for a need that's alone in its problem.
+fn Planner.attempt(edit self, id: ProblemId, stock: [Int], size: Total) -> Progress<T, D>
     fails NanDistance {
   // The copies are alike, so each has an equal share of the stock.
-  copies = @needs[need].copies
+  need = @problems[id].task.need
+  Need { goal, max_parts, tolerance, copies } = @needs[need]
   var share = copy @kit
   for part, quantity in stock { share.stock[part].quantity = quantity / copies }
-  length = Size((size + copies - 1) / copies)
-  attempt = @needs[need].attempt(share, length, @extra_table_size, edit @trail) catch _ {
-    fail NanDistance { need }
-  }
 
+  if not @sweeps.has(id) { @sweeps.clear() }
+  edit sweep = @sweeps.get_or_insert_by(id, () => {
+    length = Size((size + copies - 1) / copies)
+    Sweep<T, D>.new(share, goal, length, max_parts, tolerance, @extra_table_size)
+  })
+
+  found = sweep.step(share, goal) catch _ { fail NanDistance { need } }
+  next_size = sweep.next_size
   for part, quantity in stock {
     if quantity == @kit.stock[part].quantity { continue }
     if @setbacks[part] == untried { @setbacks[part] = 0 }
-    if attempt is not :met(_) { @setbacks[part] += 1 }
+    if found is none { @setbacks[part] += 1 }
   }
 
-  match attempt {
-    :met(recipe) => {
-      @rivalry.note_recipe(need, recipe.expression.pieces())
-      :solved(Frozen.of(Solution<T, D>.of(Choice { need, recipe }, copies, stock.size)))
-    }
-    :try_longer => :at_least(Total(length + 1) * copies)
-    :hopeless => :impossible
+  if found is some(recipe) {
+    @rivalry.note_recipe(need, recipe.expression.pieces())
+    return :solved(Frozen.of(Solution<T, D>.of(Choice { need, recipe }, copies, stock.size)))
   }
+
+  if next_size is some(longer) { :at_least(Total(longer) * copies) } else { :impossible }
 }
 
 // Improves on `best` with the best solution of `size` parts that keeps to the division. If there's

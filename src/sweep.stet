@@ -1,112 +1,71 @@
-// Keeps the tables for a search that tries one number of parts after another.
-//
-// If a part can run out, tables keep more ways the longer the recipes that they're made for, and
-// that can cost far more than the search does. A search may stop well short of its limit, so its
-// tables are made for little more than its present size, and made again when it passes that.
+// The search for one goal, from one number of parts to the next. `closest` and the planner both go
+// through it, so all the reasons to stop before the limit are here.
 
-import ./goal { Goal }
+import ./goal { Goal, NotANumber }
+import ./height
+import ./keeper { TableKeeper }
 import ./kit { Kit }
+import ./recipe { Recipe, can_meet_nan, is_sound }
 import ./search
-import ./tables { Tables }
 
-pub type Sweep<T: Owned> {
-  pub readonly tables: Tables<T>,
-  // The most parts that will ever be tried.
-  longest: Size,
-  extra_table_size: Size,
-  // The number of parts whose extra table was too large. Making it again would only add to it.
-  too_large: Int? = none,
-  lengths_tried: Int = 0,
+pub type Sweep<T: Owned, D: Owned> {
+  // The number of parts to try next, or none once no longer recipe is worth a search.
+  pub readonly next_size: Size?,
+  // If there's a tolerance, only a recipe that's within it is wanted, and the first one will do.
+  pub readonly tolerance: D?,
+  // The distance of the closest recipe so far, whether or not it was wanted.
+  pub readonly to_beat: D? = none,
+  pub readonly keeper: TableKeeper<T>,
 }
 
-// The search won't stop before it has reached `size` parts.
-pub fn Sweep.new<T: Owned + Copy + Ordered>(
+// It begins at `first_size` parts, so shorter recipes have to be ruled out already.
+pub fn Sweep.new(
   kit: Kit<T>,
-  size: Size,
-  longest: Size,
+  goal: Goal<T, D>,
+  first_size: Size,
+  max_parts: Size,
+  take tolerance: D?,
   extra_table_size: Size,
-) -> Sweep<T> {
-  require 1 <= size <= longest
+) -> Sweep<T, D> {
+  require first_size >= 1
 
-  claim result.tables.largest() == 1
-  claim result.tables.has_parts_of(kit) == kit.stock.any(part => part.quantity > 0)
+  longest = kit.usable_pieces(max_parts)
 
-  Sweep { tables: Tables<T>.new(kit, horizon(kit, size, longest)), longest, extra_table_size }
+  // Only a monotonic goal lets the search stop at an exact hit.
+  may_stop_early = goal.is_monotonic or tolerance is not none
+  Sweep {
+    next_size: if first_size <= longest { first_size } else { none },
+    tolerance,
+    keeper: TableKeeper<T>.new(longest, may_stop_early, extra_table_size),
+  }
 }
 
-// Gets the tables ready for recipes of `size` parts. Returns false if no recipe of that many parts
-// or more can make anything new.
-pub fn Sweep.prepare<T: Owned + Copy + Ordered, D: Owned>(
+// Tries the next number of parts. Returns its closest recipe, if that's closer than every one
+// before it, and is within any tolerance. The kit and the goal have to be those that the sweep
+// began with.
+pub fn Sweep.step<T: Owned + Copy + Ordered, D: Owned + Copy + Ordered>(
   edit self,
+  kit: Kit<T>,
+  goal: Goal<T, D>,
+) -> Recipe<T, D>? fails NotANumber {
+  size = @next_size.take() else return none
+  if @is_too_tall(kit, goal, size) or not @keeper.prepare(kit, goal, size) { return none }
+  if size < @keeper.longest { @next_size = size + 1 }
+
+  recipe = try search.best_of_size(kit, goal, @keeper.tables, size, @to_beat)
+  @to_beat = recipe.distance
+  is_tolerated = @tolerance is some(most) and recipe.distance <= most
+  if is_tolerated or goal.is_unbeatable(recipe.distance) { @next_size = none }
+  if is_tolerated or @tolerance is none { recipe } else { none }
+}
+
+// True if the kit only stacks, and no stack of `size` or more parts is close enough to be wanted.
+fn Sweep.is_too_tall<T: Owned + Copy + Ordered, D: Owned + Copy + Ordered>(
+  self,
   kit: Kit<T>,
   goal: Goal<T, D>,
   size: Size,
 ) -> Bool {
-  require 1 <= size <= @longest
-
-  // The tables are large enough, and what they leave out is only what longer recipes could need.
-  claim size / 2 <= @tables.largest() and size <= @tables.max_parts
-
-  // If there's any part, the search for a single one goes ahead.
-  claim if size == 1 and (old @tables).largest() == 1 and (old @tables).has_parts_of(kit) {
-    result and @tables.has_parts_of(kit)
-  }
-
-  @lengths_tried += 1
-  if size > @tables.max_parts { @tables = Tables<T>.new(kit, horizon(kit, size, @longest)) }
-  @grow(kit, goal, size)
-
-  // They may only seem complete, since they leave out what a longer recipe could need.
-  if @tables.is_complete() and @tables.max_parts < @longest {
-    @tables = Tables<T>.new(kit, @longest)
-    @grow(kit, goal, size)
-  }
-
-  not @tables.is_complete()
-}
-
-// Adds the tables that the search can't do without, and then any that would save it time.
-fn Sweep.grow<T: Owned + Copy + Ordered, D: Owned>(
-  edit self,
-  kit: Kit<T>,
-  goal: Goal<T, D>,
-  size: Size,
-) {
-  claim size / 2 <= @tables.largest()
-  claim if size == 1 { identical(@tables, old @tables) }
-
-  while @tables.largest() < size / 2 { _ = @tables.grow(kit, max_groups: none) }
-
-  // A stack's extra tables only pay for themselves over many lengths, and a job may try just one.
-  var useful = search.most_useful_table(kit, goal, size)
-  if kit.only_stacks() { useful = min(useful, 2 * @lengths_tried) }
-  while @tables.largest() < useful {
-    next = @tables.largest() + 1
-    if @too_large is some(too_large) and next >= too_large { break }
-    if not @tables.grow(kit, @extra_table_size) { @too_large = next }
-  }
-}
-
-// The longest recipe to make tables for, once a search has reached `size` parts. Any length from
-// `size` up gives the same answers.
-fn horizon<T: Owned>(kit: Kit<T>, size: Size, longest: Size) -> Size {
-  require size <= longest
-
-  claim size <= result <= longest
-
-  // For short recipes, each part more can treble the tables' cost. For long ones it adds little,
-  // and making them again for each length would cost more. Counting down from the limit keeps the
-  // last step from being a small one.
-  var step = longest
-  while step > size {
-    lower = step - max((step - 8) / 4, 1)
-    if lower < size { break }
-    step = lower
-  }
-
-  // Looking further is free until another part could run out. A stack's tables hardly change
-  // with a part that has run out three times over.
-  spent = if kit.only_stacks() { size / 3 } else { 0 }
-  scarcest = kit.quantities().filter(quantity => quantity > spent).min() else longest
-  if size <= scarcest { min(scarcest, longest) } else { step }
+  least = height.least_distance(kit, goal, size) else return false
+  if @tolerance is some(most) { least > most } else { @to_beat is some(bar) and least >= bar }
 }

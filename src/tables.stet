@@ -54,6 +54,11 @@ type Candidate<T: Owned> { value: T, origin: Origin }
 // the joins that are tried.
 const default_batch_size = 1 << 16
 
+// These have no table at all, and serve for no recipe.
+pub fn Tables.empty() -> Tables<T> {
+  Tables { groups: Groups(), quantities: [], max_parts: 0, keeps_only_ends: false, by_size: [] }
+}
+
 // Starts with the table of single parts.
 pub fn Tables.new<T: Owned + Copy + Ordered>(kit: Kit<T>, max_parts: Size) -> Tables<T> {
   require max_parts >= 1

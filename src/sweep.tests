@@ -1,15 +1,20 @@
 import ./kit { Operation }
+import ./need { Need }
 import ./samples { kit_of, need_of, plus, times }
 
 const most = 1 << 56
 
+fn sweep_for(kit: Kit<Int>, need: Need<Int, Int>, size: Size, extra: Size) -> Sweep<Int, Int> {
+  Sweep<Int, Int>.new(kit, need.goal, size, need.max_parts, need.tolerance, extra)
+}
+
+// What one step makes of a need, in a sweep that begins at `size` parts.
 fn outcome(kit: Kit<Int>, need: Need<Int, Int>, size: Size) -> Text {
-  var trail: Trail<Int, Int>? = none
-  match need.attempt(kit, size, each(0, 1000), edit trail) {
-    :met(recipe) => kit.format(recipe.expression)
-    :try_longer => "try longer"
-    :hopeless => "hopeless"
-  }
+  var sweep = sweep_for(kit, need, size, each(0, 1000))
+  if sweep.step(kit, need.goal) is some(recipe) { return kit.format(recipe.expression) }
+  next_size = sweep.next_size else return "hopeless"
+  expect next_size == size + 1
+  "try longer"
 }
 
 test "a need is met by the closest recipe, if that's within its tolerance" {
@@ -45,8 +50,9 @@ fn by_rule(a: Int, b: Int) -> Int? {
 
 test "a need isn't hopeless just because the tables for one size have nothing new" {
   kit = kit_of([(1, 2), (100, 4)], [Operation<Int> { symbol: "&", apply: by_rule }])
-  expect outcome(kit, need_of(77, 0, 6), 5) == "try longer"
-  var trail: Trail<Int, Int>? = none
-  expect need_of(77, 0, 6).attempt(kit, 5, 1000, edit trail) is :try_longer
-  expect need_of(77, 0, 6).attempt(kit, 6, 1000, edit trail) is :met(recipe) and recipe.value == 77
+  need = need_of(77, 0, 6)
+  expect outcome(kit, need, 5) == "try longer"
+  var sweep = sweep_for(kit, need, 5, 1000)
+  expect sweep.step(kit, need.goal) is none and sweep.next_size == 6
+  expect sweep.step(kit, need.goal)?.value == 77
 }
