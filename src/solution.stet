@@ -5,6 +5,8 @@ import ./recipe { Recipe }
 // A number of parts, with every copy counted. A stock can hold more in all than an Int can.
 pub type Total = i128
 
+pub fn total_of(quantities: [Int]) -> Total { quantities.sum(quantity => Total(quantity)) }
+
 // The recipe for one need, which is given by its position in the job.
 pub data Choice<T: Owned, D: Owned> { need: Size, recipe: Recipe<T, D> }
 
@@ -50,19 +52,6 @@ pub fn Solution.taken_by(self, need: Size, part: Size) -> Int {
 // Where a need's choice is, or would go.
 fn Solution.place_of(self, need: Size) -> Int {
   @choices.partition_point(choice => choice.need < need)
-}
-
-// Returns a part that it uses more of than `stock` has. If there are several, it's the one that
-// ranks highest.
-pub fn Solution.shortage(self, stock: [Int], ranks: [Int]) -> Size? {
-  var found: Size? = none
-  for part, count in @used {
-    if count <= stock[part] { continue }
-    if found is some(other) and ranks[other] >= ranks[part] { continue }
-    found = part
-  }
-
-  found
 }
 
 // The fewest parts that it could take, or none if it's impossible.
