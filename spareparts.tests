@@ -1,4 +1,5 @@
-import ./src/samples { kit_of, minus, near, over, plus, times }
+import ./src/float_samples { gap, nan, subtract }
+import ./src/samples { kit_of, minus, most, near, over, plus, times }
 
 fn answers(kit: Kit<Int>, target: Int, max_parts: Size) -> List<Text> {
   closest(kit, near(target), max_parts).map(it => "{it.value} = {kit.format(it.expression)}")
@@ -49,14 +50,12 @@ fn about(target: F64) -> Goal<F64, F64> {
 }
 
 test "a NaN in the stock, the target or a distance is refused" {
-  nan = 0.0 / 0.0
   expect closest(kit_of([(1.0, 1), (nan, 1)], []), about(1.0), 2) fails :part(1)
   expect closest(kit_of([(1.0, 1)], []), about(nan), 2) fails :target
   expect closest(kit_of([(0.0, 1)], []), about(0.0), 2) fails :distance
 }
 
 test "an exact hit ends the search, however much is allowed" {
-  most = 1 << 56
   kit = kit_of([(3, most), (5, most)], [plus(), times()])
   expect answers(kit, 15, most) == ["5 = 5", "15 = 3 * 5"]
 }
@@ -92,15 +91,12 @@ test "long stacks are affordable when equal washers are listed one by one" {
 }
 
 test "the search ends when nothing new can be made, however much is allowed" {
-  most = 1 << 56
   expect answers(kit_of([(3, most)], []), 15, most) == ["3 = 3"]
   expect answers(kit_of([(-1, most)], [times()]), 15, most) == ["-1 = -1", "1 = -1 * -1"]
 }
 
-fn difference(a: F64, b: F64) -> F64? { a - b }
-
 test "a distance that's NaN only matters if the stock can make that value" {
-  subtraction = Operation<F64> { symbol: "-", apply: difference, is_monotonic: each(false, true) }
+  subtraction = Operation<F64> { symbol: "-", apply: subtract, is_monotonic: each(false, true) }
   expect closest(kit_of([(3.0, 1), (4.0, 1)], [subtraction]), about(0.0), 2).size == 1
   expect closest(kit_of([(3.0, 2), (4.0, 1)], [subtraction]), about(0.0), 2) fails :distance
 }
@@ -128,8 +124,6 @@ test "the search goes on past numbers of parts that make nothing" {
 fn by_signs(a: F64, b: F64, if_same: F64?, if_opposite: F64?) -> F64? {
   if 1.0 / a == 1.0 / b { if_same } else { if_opposite }
 }
-
-fn gap(value: F64, target: F64) -> F64 { (value - target).abs() }
 
 // The tables expect the two zeros to make `if_same`, though they really make `if_opposite`.
 fn from_both_zeros(if_same: F64, if_opposite: F64?, target: F64) -> List<F64> {

@@ -1,3 +1,4 @@
+import ./float_samples { divide }
 import ./samples { kit_of, minus, over }
 
 fn sample_kit() -> Kit<Int> { kit_of([(12, 1), (3, 1), (5, 1)], [minus(), over()]) }
@@ -14,10 +15,8 @@ test "a join with no result leaves the whole expression without one" {
   expect sample_kit().evaluate(:join(0, :part(1), :join(1, :part(0), :part(2)))) is none
 }
 
-fn quotient(a: F64, b: F64) -> F64? { a / b }
-
 test "a NaN is no result" {
-  division = Operation<F64> { symbol: "/", apply: quotient }
+  division = Operation<F64> { symbol: "/", apply: divide }
   expect division.join(0.0, 0.0) is none
   expect division.join(1.0, 0.0) == F64.infinity()
 }

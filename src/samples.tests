@@ -1,8 +1,11 @@
-// Operations and kits that the tests share.
+// Operations on whole numbers, and the kits and needs, that the tests share.
 
 import ./goal { Goal }
 import ./kit { Kit, Operation, Part }
 import ./need { Need }
+
+// The largest quantity or limit that there can be.
+pub const most = 1 << 56
 
 fn add(a: Int, b: Int) -> Int? { a + b }
 fn subtract(a: Int, b: Int) -> Int? { a - b }
@@ -10,6 +13,10 @@ fn multiply(a: Int, b: Int) -> Int? { a * b }
 
 fn divide(a: Int, b: Int) -> Int? {
   if b > 0 and a % b == 0 { a / b } else { none }
+}
+
+pub fn add_up_to(a: Int, b: Int, ceiling: Int) -> Int? {
+  if a >= 0 and b >= 0 and a + b <= ceiling { a + b } else { none }
 }
 
 pub fn plus() -> Operation<Int> {

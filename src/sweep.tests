@@ -1,8 +1,6 @@
 import ./kit { Operation }
 import ./need { Need }
-import ./samples { kit_of, need_of, plus, times }
-
-const most = 1 << 56
+import ./samples { kit_of, most, need_of, plus, times }
 
 fn sweep_for(kit: Kit<Int>, need: Need<Int, Int>, size: Size, extra: Size) -> Sweep<Int, Int> {
   Sweep<Int, Int>.new(kit, need.goal, size, need.max_parts, need.tolerance, extra)

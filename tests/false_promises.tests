@@ -3,6 +3,7 @@
 
 import random
 import spareparts { Goal, Kit, Need, Operation }
+import /src/float_samples { divide, gap, multiply }
 import ./floats
 import ./model { Spelled, expect_true_recipes, random_stock, some_of }
 import ./plans { add_copies, expect_true_plan, random_needs }
@@ -62,8 +63,6 @@ test "false promises can't make a plan overdraw the stock or miss a need" (seed:
   expect_true_plan(kit, needs, plan)
 }
 
-fn multiply(a: F64, b: F64) -> F64? { a * b }
-fn divide(a: F64, b: F64) -> F64? { a / b }
 fn angle(y: F64, x: F64) -> F64? { y.atan2(x) }
 
 fn add_if_same_sign(a: F64, b: F64) -> F64? {
@@ -73,7 +72,7 @@ fn add_if_same_sign(a: F64, b: F64) -> F64? {
 fn is_negative(value: F64) -> Bool { (value.bits() >> 63) == 1 }
 
 fn signed_gap(value: F64, target: F64) -> F64 {
-  (value - target).abs() + if is_negative(value) { 0.5 } else { 0.0 }
+  gap(value, target) + if is_negative(value) { 0.5 } else { 0.0 }
 }
 
 test "functions that tell 0.0 from -0.0 keep the other rules" (seed: u64) {

@@ -2,34 +2,37 @@
 
 import random
 import spareparts { Goal, Kit, Operation }
+import /src/float_samples { adding, divide, gap, multiply, parallel, subtract }
 import ./model {
   all_distances, expect_agreement, expect_true_recipes, is_number, random_stock, some_of, to_list,
 }
 
-fn add(a: F64, b: F64) -> F64? { a + b }
-fn subtract(a: F64, b: F64) -> F64? { a - b }
-fn multiply(a: F64, b: F64) -> F64? { a * b }
 fn larger(a: F64, b: F64) -> F64? { max(a, b) }
 fn root_of_difference(a: F64, b: F64) -> F64? { (a - b).sqrt() }
 fn product_over_sum(a: F64, b: F64) -> F64? { a * b / (a + b) }
 
-fn divide(a: F64, b: F64) -> F64? {
-  if b > 0.0 { a / b } else { none }
+fn divide_by_positive(a: F64, b: F64) -> F64? {
+  if b > 0.0 { divide(a, b) } else { none }
 }
 
-fn parallel(a: F64, b: F64) -> F64? {
-  if a > 0.0 and b > 0.0 { 1.0 / (1.0 / a + 1.0 / b) } else { none }
+fn parallel_if_positive(a: F64, b: F64) -> F64? {
+  if a > 0.0 and b > 0.0 { parallel(a, b) } else { none }
 }
 
 // Each promise is true even after rounding, and each operation treats 0.0 and -0.0 alike. All but
 // "||" and "max" can give NaN.
 fn all_operations() -> List<Operation<F64>> {
   [
-    Operation { symbol: "+", apply: add, is_commutative: true, is_monotonic: true },
+    adding(),
     Operation { symbol: "-", apply: subtract, is_monotonic: true },
     Operation { symbol: "*", apply: multiply, is_commutative: true, is_monotonic: true },
-    Operation { symbol: "/", apply: divide, is_monotonic: true },
-    Operation { symbol: "||", apply: parallel, is_commutative: true, is_monotonic: true },
+    Operation { symbol: "/", apply: divide_by_positive, is_monotonic: true },
+    Operation {
+      symbol: "||",
+      apply: parallel_if_positive,
+      is_commutative: true,
+      is_monotonic: true,
+    },
     Operation { symbol: "root", apply: root_of_difference, is_monotonic: true },
     Operation { symbol: "blend", apply: product_over_sum, is_commutative: true },
     Operation {
@@ -71,17 +74,18 @@ fn random_target(edit rng: random.Rng) -> F64 {
   }
 }
 
-fn gap(value: F64, target: F64) -> F64 {
-  if value == target { 0.0 } else { (value - target).abs() }
+// Unlike `gap`, it isn't NaN from infinity to itself.
+fn gap_or_zero(value: F64, target: F64) -> F64 {
+  if value == target { 0.0 } else { gap(value, target) }
 }
 
-fn hundredths(value: F64, target: F64) -> F64 { (gap(value, target) * 100.0).round() }
+fn hundredths(value: F64, target: F64) -> F64 { (gap_or_zero(value, target) * 100.0).round() }
 
 fn at_least(value: F64, target: F64) -> F64 {
-  if value < target { infinity } else { gap(value, target) }
+  if value < target { infinity } else { gap_or_zero(value, target) }
 }
 
-fn out_of_phase(value: F64, target: F64) -> F64 { min(gap(value, target), 1e6).cos() }
+fn out_of_phase(value: F64, target: F64) -> F64 { min(gap_or_zero(value, target), 1e6).cos() }
 
 pub fn random_goal(edit rng: random.Rng) -> Goal<F64, F64> {
   target = random_target(edit rng)
@@ -89,7 +93,7 @@ pub fn random_goal(edit rng: random.Rng) -> Goal<F64, F64> {
     0 => Goal { target, distance: hundredths, is_monotonic: true }
     1 => Goal { target, distance: at_least, is_monotonic: true }
     2 => Goal { target, distance: out_of_phase }
-    else => Goal { target, distance: gap, is_monotonic: true }
+    else => Goal { target, distance: gap_or_zero, is_monotonic: true }
   }
 }
 

@@ -1,10 +1,9 @@
 // Jobs whose plans were worked out by hand.
 
 import spareparts { Goal, Kit, Need, Operation, Part, Pick, Plan }
-import /src/samples { copies_of, kit_of, need_of, plus, times }
+import /src/float_samples { add, adding, gap, nan, parallel }
+import /src/samples { copies_of, kit_of, most, need_of, plus, times }
 import ./plans { expect_true_plan }
-
-const nan = 0.0 / 0.0
 
 fn one_of_each(values: [Int]) -> Kit<Int> { kit_of(values.map(value => (value, 1)), [plus()]) }
 
@@ -60,13 +59,11 @@ test "a need that's out of reach is reported before the stock running short" {
   expect spareparts.plan(kit, [need_of(7, 0, 0)]) fails :out_of_reach(0)
 }
 
-fn series(a: F64, b: F64) -> F64? { a + b }
-fn parallel(a: F64, b: F64) -> F64? { 1.0 / (1.0 / a + 1.0 / b) }
 fn error_ppm(ohms: F64, target: F64) -> F64 { ((ohms / target - 1.0).abs() * 1e6).round() }
 
 pub fn resistors(stock: [(F64, Int)]) -> Kit<F64> {
   kit_of(stock, [
-    Operation { symbol: "+", apply: series, is_commutative: true, is_monotonic: true },
+    adding(),
     Operation { symbol: "||", apply: parallel, is_commutative: true, is_monotonic: true },
   ])
 }
@@ -175,14 +172,12 @@ test "a million copies are planned at once" {
   expect picked(plan) == [(0, 1), (2, 1_000_000), (3, 1_000_001)]
 }
 
-fn gap(value: F64, target: F64) -> F64 { (value - target).abs() }
-
 fn length(target: F64, tolerance: F64) -> Need<F64, F64> {
   Need { goal: Goal { target, distance: gap }, max_parts: 2, tolerance }
 }
 
 fn floats(values: [F64]) -> Kit<F64> {
-  kit_of(values.map(value => (value, 1)), [Operation { symbol: "+", apply: series }])
+  kit_of(values.map(value => (value, 1)), [Operation { symbol: "+", apply: add }])
 }
 
 test "a NaN in a need is reported before one that's out of reach" {
@@ -272,8 +267,6 @@ const e24 = [
 pub fn all_resistors(quantity: Int) -> Kit<F64> {
   resistors(List.filled_by(144, at => (F64(e24[at % 24] * 10.pow(at / 24)), quantity)))
 }
-
-const most = 1 << 56
 
 test "a ladder of eight resistances takes 22 parts, however generous its limits" {
   max_parts = each(8, most)

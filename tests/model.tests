@@ -123,12 +123,23 @@ pub fn expect_true_recipes<T: Owned + Copy + Equal + Spelled, D: Owned + Equal>(
   }
 }
 
+// Compares `closest` with the model that tries everything.
 pub fn expect_agreement<T: Owned + Copy + Ordered + Spelled, D: Owned + Copy + Ordered>(
   kit: Kit<T>,
   goal: Goal<T, D>,
   max_parts: Int,
 ) {
-  expected = to_list(all_distances(kit, goal, max_parts))
+  expect_closest_of(all_distances(kit, goal, max_parts), kit, goal, max_parts)
+}
+
+// Compares `closest` with any model's distances, which are for each number of parts from 1 up.
+pub fn expect_closest_of<T: Owned + Copy + Ordered + Spelled, D: Owned + Copy + Ordered>(
+  distances: [List<D>],
+  kit: Kit<T>,
+  goal: Goal<T, D>,
+  max_parts: Int,
+) {
+  expected = to_list(distances)
   for extra_table_size in [0, 100, 1_000_000] {
     recipes = spareparts.closest(kit, goal, max_parts, extra_table_size)
     expect recipes.map(recipe => (recipe.part_count, recipe.distance)) == expected

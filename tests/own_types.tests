@@ -2,6 +2,7 @@
 
 import random
 import spareparts { Goal, Kit, Operation }
+import /src/float_samples { nan }
 import /src/samples { kit_of }
 import ./model { Spelled, expect_agreement, random_stock, some_of }
 import ./plans { expect_best_plan, random_needs }
@@ -88,7 +89,7 @@ test "jobs of records match the model, with a record as the tolerance" (seed: u6
 
 test "a NaN inside a record is refused, even if another field would settle its order" {
   good = Pipe { length: 1.0, inlet: "1/2", outlet: "1/2" }
-  bad = Pipe { ..good, length: 0.0 / 0.0 }
+  bad = Pipe { ..good, length: nan }
   goal = Goal<Pipe, Misfit> { target: good, distance: misfit }
   expect spareparts.closest(kit_of([(good, 1), (bad, 1)], []), goal, 1) fails :part(1)
   expect spareparts.closest(kit_of([(good, 1)], []), Goal { ..goal, target: bad }, 1) fails :target

@@ -85,19 +85,31 @@ pub fn expect_true_plan<T: Owned + Copy + Equal + Spelled, D: Owned + Copy + Ord
   expect plan.picks == picks and plan.left.stock == rest.stock
 }
 
+// `planning` has to fail as the model does for this job, or else return as good a plan. This
+// returns that plan, for any further checks.
+pub fn plan_like_model<T: Owned + Copy + Ordered + Spelled, D: Owned + Copy + Ordered>(
+  kit: Kit<T>,
+  needs: [Need<T, D>],
+  planning: fn() -> Plan<T, D> fails NoPlan,
+) -> Plan<T, D>? {
+  (part_count, distances) = model_plan(kit, needs) catch reason {
+    expect planning() fails found and found == reason
+    return none
+  }
+
+  plan = planning()
+  expect plan.picks.sum(pick => Int(pick.quantity)) == part_count
+  expect plan.recipes.map(recipe => recipe.distance) == distances
+  plan
+}
+
 pub fn expect_best_plan<T: Owned + Copy + Ordered + Spelled, D: Owned + Copy + Ordered>(
   kit: Kit<T>,
   needs: [Need<T, D>],
 ) {
   extra_table_size = each(0, 1_000_000)
-  (part_count, distances) = model_plan(kit, needs) catch reason {
-    expect spareparts.plan(kit, needs, extra_table_size) fails found and found == reason
-    return
-  }
-
-  plan = spareparts.plan(kit, needs, extra_table_size)
-  expect plan.picks.sum(pick => Int(pick.quantity)) == part_count
-  expect plan.recipes.map(recipe => recipe.distance) == distances
+  plan =
+    plan_like_model(kit, needs, () => spareparts.plan(kit, needs, extra_table_size)) else return
   expect_true_plan(kit, needs, plan)
 }
 
@@ -211,12 +223,5 @@ test "jobs with a great many copies match the model" (seed: u64) {
   var kit = whole_numbers.random_kit(edit rng, kinds, max_quantity, operation_count: 2)
   var needs = random_needs(edit rng, kit, 2 + rng.below(2), max_parts, whole_numbers.random_goal)
   add_copies(edit rng, edit kit, edit needs, max_copies: 1 << 50)
-  (part_count, distances) = model_plan(kit, needs) catch reason {
-    expect spareparts.plan(kit, needs) fails found and found == reason
-    return
-  }
-
-  plan = spareparts.plan(kit, needs)
-  expect plan.picks.sum(pick => Int(pick.quantity)) == part_count
-  expect plan.recipes.map(recipe => recipe.distance) == distances
+  _ = plan_like_model(kit, needs, () => spareparts.plan(kit, needs))
 }

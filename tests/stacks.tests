@@ -3,8 +3,8 @@
 
 import random
 import spareparts { Goal, Kit, Operation }
-import /src/samples { kit_of, near, plus }
-import ./model { expect_true_recipes, random_stock, to_list }
+import /src/samples { add_up_to, kit_of, near, plus }
+import ./model { expect_closest_of, random_stock }
 import ./whole_numbers { random_goal }
 
 // Returns the distance of every stack, for each number of parts from 1 up. The order of a stack
@@ -25,17 +25,8 @@ pub fn stack_distances(kit: Kit<Int>, goal: Goal<Int, Int>, max_parts: Int) -> L
   by_size.map(values => values.map(value => goal.distance(value, goal.target)))
 }
 
-pub fn expect_agreement(kit: Kit<Int>, goal: Goal<Int, Int>, max_parts: Int) {
-  expected = to_list(stack_distances(kit, goal, max_parts))
-  for extra_table_size in [0, 100, 1_000_000] {
-    recipes = spareparts.closest(kit, goal, max_parts, extra_table_size)
-    expect recipes.map(recipe => (recipe.part_count, recipe.distance)) == expected
-    expect_true_recipes(kit, goal, recipes)
-  }
-}
-
-fn add_if_it_fits(a: Int, b: Int) -> Int? {
-  if a >= 0 and b >= 0 and a + b <= 150 { a + b } else { none }
+pub fn expect_closest_stacks(kit: Kit<Int>, goal: Goal<Int, Int>, max_parts: Int) {
+  expect_closest_of(stack_distances(kit, goal, max_parts), kit, goal, max_parts)
 }
 
 fn add_around_dial(a: Int, b: Int) -> Int? { (a + b).floor_mod(211) }
@@ -45,7 +36,7 @@ fn toggle(a: Int, b: Int) -> Int? { a ^ b }
 fn all_operations() -> List<Operation<Int>> {
   [
     plus(),
-    Operation { ..plus(), apply: add_if_it_fits },
+    Operation { ..plus(), apply: add_up_to(_, _, 150) },
     Operation { ..plus(), apply: add_around_dial, is_monotonic: false },
     Operation { ..plus(), apply: toggle, is_monotonic: false },
   ]
@@ -65,7 +56,7 @@ test "long stacks match the model, whether the parts are scarce or plentiful" (s
   var rng = random.new(seed)
   (kinds, max_quantity) = [(24, 1), (12, 3), (6, 8), (3, 40)][rng.below(4)]
   kit = random_kit(edit rng, kinds, max_quantity)
-  expect_agreement(kit, random_goal(edit rng), 12 + rng.below(13))
+  expect_closest_stacks(kit, random_goal(edit rng), 12 + rng.below(13))
 }
 
 // A stack that's lost from a table often matters to just one target.
@@ -73,7 +64,9 @@ test "every value that can be stacked is made from the fewest parts" (seed: u64)
   var rng = random.new(seed)
   kit = random_kit(edit rng, kinds: 3 + rng.below(4), max_quantity: 1 + rng.below(6))
   max_parts = 4 + rng.below(7)
-  for _ in 0..20 { expect_agreement(kit, near(rng.below(120) - 10), max_parts) }
+  for _ in 0..20 {
+    expect_closest_stacks(kit, near(rng.below(120) - 10), max_parts)
+  }
 }
 
 fn write_after(first: Int, second: Int) -> Int? { "{first}{second}".to_int() }

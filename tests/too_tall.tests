@@ -3,11 +3,12 @@
 
 import random
 import spareparts { Goal, Kit, Need, Operation }
-import /src/samples { copies_of, kit_of, near, need_of, plus, times }
+import /src/float_samples { multiply }
+import /src/samples { add_up_to, copies_of, kit_of, most, near, need_of, plus, times }
 import ./jobs { gauge_blocks, ohms, resistors }
 import ./model { random_stock, to_list }
-import ./plans { model_plan }
-import ./stacks { expect_agreement, stack_distances }
+import ./plans { plan_like_model }
+import ./stacks { expect_closest_stacks, stack_distances }
 
 test "a stack that's too thin to build is out of reach" {
   expect spareparts.plan(gauge_blocks(), [need_of(700, 0, each(20, 87))]) fails :out_of_reach(0)
@@ -30,12 +31,6 @@ test "a need that can't do without a thin block gets it, though many copies want
   plan = spareparts.plan(gauge_blocks(24), needs)
   expect plan.recipes.map(recipe => (recipe.value, recipe.part_count)) == [(1005, 1), (11_005, 3)]
   expect plan.picks.sum(pick => Int(pick.quantity)) == 73
-}
-
-const most = 1 << 56
-
-fn add_up_to(a: Int, b: Int, ceiling: Int) -> Int? {
-  if a >= 0 and b >= 0 and a + b <= ceiling { a + b } else { none }
 }
 
 // There's no end of the thickest part. No target is over 20, so any six parts are too tall.
@@ -71,14 +66,7 @@ test "jobs of stacks are settled, however far the limits are beyond them" (seed:
   })
 
   generous = needs.map(need => Need { ..need, max_parts: most })
-  (part_count, distances) = model_plan(kit, needs) catch reason {
-    expect spareparts.plan(kit, generous) fails found and found == reason
-    return
-  }
-
-  plan = spareparts.plan(kit, generous)
-  expect plan.picks.sum(pick => Int(pick.quantity)) == part_count
-  expect plan.recipes.map(recipe => recipe.distance) == distances
+  _ = plan_like_model(kit, needs, () => spareparts.plan(kit, generous))
 }
 
 fn parts_for<T: Owned + Copy + Ordered, D: Owned + Copy + Ordered>(
@@ -87,8 +75,6 @@ fn parts_for<T: Owned + Copy + Ordered, D: Owned + Copy + Ordered>(
 ) -> Int {
   spareparts.plan(kit, [need]).recipes[0].part_count
 }
-
-fn multiply(a: F64, b: F64) -> F64? { a * b }
 
 test "a need is met by a long recipe that comes back down to it" {
   var in_parallel = resistors([(1000.0, 4), (2200.0, 4)])
@@ -141,7 +127,7 @@ test "no stack is missed because shorter ones were too tall" (seed: u64) {
     heights = stack_distances(kit, Goal { target: 0, distance: height }, 7)
     for at, of_size in heights {
       target = of_size.min() else continue
-      expect_agreement(kit, near(target), 7)
+      expect_closest_stacks(kit, near(target), 7)
       expect parts_for(kit, need_of(target, 0, 7)) <= at + 1
     }
   }
