@@ -4,9 +4,9 @@
 import random
 import spareparts { Kit, Need, NoPlan }
 import /src/samples { copies_of, kit_of, need_of, plus }
-import ./jobs { all_resistors, ohms }
 import ./model { random_stock }
 import ./plans { expect_true_plan, model_plan }
+import ./stocks { all_resistors, ohms }
 
 fn two_channels(targets: [Int], tolerance: F64, max_parts: Size) -> List<Need<F64, F64>> {
   (targets + targets).map(target => ohms(F64(target), tolerance, max_parts))

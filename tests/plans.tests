@@ -113,6 +113,15 @@ pub fn expect_best_plan<T: Owned + Copy + Ordered + Spelled, D: Owned + Copy + O
   expect_true_plan(kit, needs, plan)
 }
 
+pub fn written<T: Owned + Shown, D: Owned>(plan: Plan<T, D>) -> List<Text> {
+  plan.recipes.map(recipe => plan.left.format(recipe.expression))
+}
+
+// Each pair is a position in the stock, and how many to take.
+pub fn picked<T: Owned, D: Owned>(plan: Plan<T, D>) -> List<(Int, Int)> {
+  plan.picks.map(pick => (Int(pick.position), Int(pick.quantity)))
+}
+
 // Nearly every need can be met by itself, so that it's the sharing that's tested. Some are repeats.
 pub fn random_needs<T: Owned + Copy + Equal + Spelled, D: Owned + Copy>(
   edit rng: random.Rng,

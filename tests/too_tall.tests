@@ -5,10 +5,10 @@ import random
 import spareparts { Goal, Kit, Need, Operation }
 import /src/float_samples { multiply }
 import /src/samples { add_up_to, copies_of, kit_of, most, near, need_of, plus, times }
-import ./jobs { gauge_blocks, ohms, resistors }
 import ./model { random_stock, to_list }
 import ./plans { plan_like_model }
 import ./stacks { expect_closest_stacks, stack_distances }
+import ./stocks { gauge_blocks, ohms, resistors }
 
 test "a stack that's too thin to build is out of reach" {
   expect spareparts.plan(gauge_blocks(), [need_of(700, 0, each(20, 87))]) fails :out_of_reach(0)
