@@ -6,7 +6,7 @@
 
 import ./goal { Goal }
 import ./kit { Kit }
-import ./search
+import ./table_sizes { horizon, least_table, most_useful_table }
 import ./tables { Tables }
 
 pub type TableKeeper<T: Owned> {
@@ -50,8 +50,8 @@ pub fn TableKeeper.prepare<T: Owned + Copy + Ordered, D: Owned>(
 
   @lengths_tried += 1
   if size > @tables.max_parts {
-    @tables =
-      Tables<T>.new(kit, if @may_stop_early { horizon(kit, size, @longest) } else { @longest })
+    max_parts = if @may_stop_early { horizon(kit, size, @longest) } else { @longest }
+    @tables = Tables<T>.new(kit, max_parts)
   }
 
   @grow(kit, goal, size)
@@ -75,38 +75,12 @@ fn TableKeeper.grow<T: Owned + Copy + Ordered, D: Owned>(
   claim size / 2 <= @tables.largest()
   claim if size == 1 { identical(@tables, old @tables) }
 
-  while @tables.largest() < size / 2 { _ = @tables.grow(kit, max_groups: none) }
+  while @tables.largest() < least_table(size) { _ = @tables.grow(kit, max_groups: none) }
 
-  // A stack's extra tables only pay for themselves over many lengths, and a job may try just one.
-  var useful = search.most_useful_table(kit, goal, size)
-  if kit.only_stacks() { useful = min(useful, 2 * @lengths_tried) }
+  useful = most_useful_table(kit, goal, size, @lengths_tried)
   while @tables.largest() < useful {
     next = @tables.largest() + 1
     if @too_large is some(too_large) and next >= too_large { break }
     if not @tables.grow(kit, @extra_table_size) { @too_large = next }
   }
-}
-
-// The longest recipe to make tables for, once a search has reached `size` parts. Any length from
-// `size` up gives the same answers.
-fn horizon<T: Owned>(kit: Kit<T>, size: Size, longest: Size) -> Size {
-  require size <= longest
-
-  claim size <= result <= longest
-
-  // For short recipes, each part more can treble the tables' cost. For long ones it adds little,
-  // and making them again for each length would cost more. Counting down from the limit keeps the
-  // last step from being a small one.
-  var step = longest
-  while step > size {
-    lower = step - max((step - 8) / 4, 1)
-    if lower < size { break }
-    step = lower
-  }
-
-  // Looking further is free until another part could run out. A stack's tables hardly change
-  // with a part that has run out three times over.
-  spent = if kit.only_stacks() { size / 3 } else { 0 }
-  scarcest = kit.quantities().filter(quantity => quantity > spent).min() else longest
-  if size <= scarcest { min(scarcest, longest) } else { step }
 }

@@ -40,16 +40,6 @@ type Search<T: Owned + Copy + Ordered, D: Owned + Copy + Ordered> {
 }
   claim if @best is some(recipe) { is_sound(@kit, @goal, recipe) and recipe.part_count == @size }
 
-// The largest table that's worth building, to search for a recipe of `size` parts.
-pub fn most_useful_table<T: Owned, D: Owned>(kit: Kit<T>, goal: Goal<T, D>, size: Size) -> Int {
-  // A table that's one part short of a recipe costs more to build than a binary search would save.
-  can_bisect = goal.is_monotonic and kit.operations.all(operation => operation.is_monotonic)
-  if not can_bisect { return size - 1 }
-
-  // A stack is split in just one place, so a few parts on the other side cost it little.
-  size - if kit.only_stacks() { 4 } else { 2 }
-}
-
 // Returns none if nothing of this size is strictly closer than `to_beat`.
 pub fn best_of_size<T: Owned + Copy + Ordered, D: Owned + Copy + Ordered>(
   kit: Kit<T>,
