@@ -264,7 +264,7 @@ expression, and passed over if it turns out no closer.
   the recipe uses. That the two really make the same value is only tested.
 - A scarce stack drops more than that. It's a kit whose only operation is commutative and
   associative, and in which a part can run out. For whole numbers, and if your promises are true,
-  the ways that it keeps can still make every value from the fewest parts (src/ends.stet). That
+  the ways that it keeps can still make every value from the fewest parts (src/proofs/ends.stet). That
   proof supposes that the tables were offered every part and every join, and only compared ways of
   equal value. Both are only tested.
 - If the stock can supply one of the kept ways for each of a recipe's operands, all at once, the

@@ -1,124 +1,113 @@
-// The proof that the ends of a stack are enough.
+// Keeps the tables small for a kit that only stacks. Most of its values can be made in a great many
+// ways, and with a scarce stock nearly every one is needed beside some choice of other pieces.
 //
-// In a scarce stack, `Tables.add_if_needed` only proves that a join has a stand-in at either end.
-// This shows that no value is lost by that. Whatever the shortest recipe for a value uses, one as
-// short can be made of kept ways, split as the search splits it.
-//
-// It supposes that `add_if_needed` was offered every part and every join, each with rivals of the
-// same value. As for every other kit, that's only tested.
-
-part proofs/ends
+// But a stack can be put in the order of the stock, and then each of its halves has all the other
+// pieces to one side. So it's enough to keep the way to make a value that ends earliest in the
+// stock, and the one that starts latest. Each is one piece more than such a way in the table
+// before. src/proofs/ends.stet proves that no value is lost by that.
 
 import ./drawer { covers }
-import ./expression { Expression }
-import ./kit { Kit }
-import ./redundancy { fit_together }
-import ./stacking { grouping_is_ignored, order_is_ignored, really_stacks, split_anywhere, stacked }
-import ./stacks { End, is_at, stands_in }
+import ./groups { GroupId, Groups }
+import ./redundancy { fit_together, is_redundant }
 
-// The pieces of each way in a kit's tables, which go up to `largest` parts.
-pub data Kept<T: Owned> { kit: Kit<T>, max_parts: Size, largest: Size, ways: List<List<Int>> }
+// The bottom of a sorted stack has the pieces that are earliest in the stock.
+pub type End = bottom | top
 
-pub spec fn Kept.quantities(self) -> [Int] { @kit.stock.map(part => Int(part.quantity)) }
+pub spec fn is_at(end: End, ours: [Int], others: [Int]) -> Bool {
+  if end is :bottom { comes_before(ours, others) } else { comes_before(others, ours) }
+}
 
-// What `add_if_needed` claims of a single part holds for every part.
-pub spec fn Kept.has_every_part<T: Owned + Copy + Equal>(self) -> Bool {
-  every part in 0..@quantities().size {
+// Their pieces can replace `size` pieces at this end of a stack. They're in stock beside the
+// others, and they either keep the stack sorted or make it shorter.
+pub spec fn stands_in(
+  quantities: [Int],
+  end: End,
+  theirs: [Int],
+  size: Int,
+  others: [Int],
+) -> Bool {
+  fit_together(quantities, theirs, others)
+    and (theirs.size < size or (theirs.size == size and is_at(end, theirs, others)))
+}
+
+// None of the first pieces is later in the stock than one of the second.
+spec fn comes_before(first: [Int], second: [Int]) -> Bool {
+  every earlier in first {
+    every later in second { earlier <= later }
+  }
+}
+
+// True only if, whichever `spare` other pieces lie to one side of `way`, one of its rivals could
+// stand in for it. Rivals with fewer pieces come first.
+pub fn is_redundant_at_ends(
+  groups: Groups,
+  quantities: [Int],
+  way: GroupId,
+  rivals: [GroupId],
+  spare: Size,
+) -> Bool {
+  spec pieces = groups.contents(Int(way))
+  proved require every rival in rivals {
+    covers(quantities, groups.contents(Int(rival)))
+      and groups.contents(Int(rival)).size <= pieces.size
+  }
+
+  claim every end: End {
     every others: List<Int> {
-      if 1 + others.size <= @max_parts and fit_together(@quantities(), [part], others) {
-        any way in @ways {
-          way.size == 1
-            and stacked(@kit, way) == stacked(@kit, [part])
-            and fit_together(@quantities(), way, others)
+      if result
+          and others.size <= spare
+          and is_at(end, pieces, others)
+          and fit_together(quantities, pieces, others) {
+        any rival in rivals {
+          stands_in(quantities, end, groups.contents(Int(rival)), pieces.size, others)
         }
       }
     }
   }
+
+  claim if rivals.is_empty() { not result }
+
+  ours = groups.pieces(way)
+  if rivals.any(rival => ends_no_later(groups.pieces(rival), ours))
+      and rivals.any(rival => starts_no_earlier(groups.pieces(rival), ours)) {
+    return true
+  }
+
+  // Any other rival may spoil the order. That's only harmless if it makes the stack shorter, since
+  // that can't happen to the shortest stack for a value.
+  shorter = rivals.find_where(rival => groups.pieces(rival).size == ours.size) else rivals.size
+  is_redundant(groups, quantities, way, rivals[..shorter], spare)
 }
 
-// What it claims of a join holds for every join of a kept part with a kept way.
-pub spec fn Kept.has_every_join<T: Owned + Copy + Equal>(self) -> Bool {
-  every single in @ways {
-    every way in @ways {
-      if single.size == 1 and way.size < @largest and stacked(@kit, single + way) is not none {
-        @has_stand_ins(single + way)
-      }
+fn ends_no_later(theirs: [Size], ours: [Size]) -> Bool {
+  claim every others: List<Int> {
+    if result and comes_before(ours, others) {
+      comes_before(theirs, others) and leaves_room(theirs, ours, others)
     }
   }
+
+  last = ours[ours.size - 1]
+  theirs.all(part => part <= last) and uses_no_more(theirs, ours, last)
 }
 
-pub spec fn Kept.has_stand_ins<T: Owned + Copy + Equal>(self, pieces: [Int]) -> Bool {
-  every end: End {
-    every others: List<Int> {
-      if pieces.size + others.size <= @max_parts
-          and fit_together(@quantities(), pieces, others)
-          and is_at(end, pieces, others) {
-        any way in @ways {
-          stacked(@kit, way) == stacked(@kit, pieces)
-            and stands_in(@quantities(), end, way, pieces.size, others)
-        }
-      }
+fn starts_no_earlier(theirs: [Size], ours: [Size]) -> Bool {
+  claim every others: List<Int> {
+    if result and comes_before(others, ours) {
+      comes_before(others, theirs) and leaves_room(theirs, ours, others)
     }
   }
+
+  first = ours[0]
+  theirs.all(part => part >= first) and uses_no_more(theirs, ours, first)
 }
 
-// The pieces are in stock, and make the value.
-pub spec fn Kept.makes<T: Owned + Copy + Equal>(self, pieces: [Int], value: T) -> Bool {
-  covers(@quantities(), pieces) and stacked(@kit, pieces) == some(value)
+fn uses_no_more(theirs: [Size], ours: [Size], part: Size) -> Bool {
+  claim result == (theirs.count_of(part) <= ours.count_of(part))
+
+  theirs.count(piece => piece == part) <= ours.count(piece => piece == part)
 }
 
-pub spec fn Kept.takes_at_least<T: Owned + Copy + Equal>(self, value: T, size: Int) -> Bool {
-  every pieces: List<Int> {
-    if @makes(pieces, value) { pieces.size >= size }
-  }
-}
-
-// The value is made by a kept way at each end, with single kept parts between them. Each of the
-// three has the given number of pieces, and an end that has none is left out.
-pub spec fn Kept.can_make<T: Owned + Copy + Equal>(self, value: T, sizes: (Int, Int, Int)) -> Bool {
-  any bottom: List<Int> {
-    any middle: List<Int> {
-      any top: List<Int> {
-        (bottom.size, middle.size, top.size) == sizes
-          and @are_kept(bottom, middle, top)
-          and @makes(bottom + middle + top, value)
-      }
-    }
-  }
-}
-
-pub spec fn Kept.are_kept(self, bottom: [Int], middle: [Int], top: [Int]) -> Bool {
-  @is_end(bottom) and @is_end(top) and every part in middle { @ways.has([part]) }
-}
-
-pub spec fn Kept.is_end(self, pieces: [Int]) -> Bool { pieces.size == 0 or @ways.has(pieces) }
-
-pub proof fn ends_are_enough<T: Owned + Copy + Equal>(
-  kept: Kept<T>,
-  recipe: Expression,
-  value: T,
-  bottom_size: Size,
-  top_size: Size,
-) {
-  spec size = recipe.leaves().size
-
-  require really_stacks(kept.kit), kept.has_every_part(), kept.has_every_join()
-
-  // The recipe is in stock and within the limit, and nothing shorter has its value.
-  require kept.kit.value_of(recipe) == some(value), covers(kept.quantities(), recipe.leaves())
-  require size <= kept.max_parts, size <= 1 << 48, kept.takes_at_least(value, size)
-
-  // The search may split it anywhere that its tables reach.
-  require bottom_size <= kept.largest, top_size <= kept.largest, bottom_size + top_size <= size
-
-  claim kept.can_make(value, (bottom_size, size - bottom_size - top_size, top_size))
-
-  grouping_is_ignored(kept.kit, recipe)
-  swap_in_kept_parts(
-    kept,
-    value,
-    recipe.leaves(),
-    0,
-    (bottom_size, size - bottom_size - top_size, top_size),
-  )
+// They take no more than we do of any part that the other pieces need.
+spec fn leaves_room(theirs: [Int], ours: [Int], others: [Int]) -> Bool {
+  every part in others { theirs.count_of(part) <= ours.count_of(part) }
 }

@@ -3,10 +3,10 @@
 part proofs/tables
 
 import ./drawer { Drawer, covers, covers_rest }
+import ./ends { End, is_at, is_redundant_at_ends, stands_in }
 import ./groups { GroupId, Groups, Origin }
 import ./kit { Kit }
 import ./redundancy { fit_together, is_redundant }
-import ./stacks { End, is_at, is_redundant_at_ends, stands_in }
 
 // Equal results share a row. It may need several ways to make its value, since the rest of a
 // recipe can use up the parts of one.

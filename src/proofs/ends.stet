@@ -1,184 +1,124 @@
-part of ends
+// The proof that the ends of a stack are enough.
+//
+// In a scarce stack, `Tables.add_if_needed` only proves that a join has a stand-in at either end.
+// This shows that no value is lost by that. Whatever the shortest recipe for a value uses, one as
+// short can be made of kept ways, split as the search splits it.
+//
+// It supposes that `add_if_needed` was offered every part and every join, each with rivals of the
+// same value. As for every other kit, that's only tested.
 
-// The conditions of `ends_are_enough` that stay the same all through its proof.
-spec fn Kept.is_asked_for<T: Owned + Copy + Equal>(
-  self,
-  value: T,
-  size: Int,
-  sizes: (Int, Int, Int),
-) -> Bool {
-  really_stacks(@kit)
-    and @has_every_part()
-    and @has_every_join()
-    and size <= @max_parts
-    and size <= 1 << 48
-    and @takes_at_least(value, size)
-    and 0 <= sizes.0 <= @largest
-    and 0 <= sizes.1
-    and 0 <= sizes.2 <= @largest
-    and sizes.0 + sizes.1 + sizes.2 == size
-}
+part ends_steps
 
-// First each piece from `done` on is swapped for a kept part, since that may change their order.
-proof fn swap_in_kept_parts<T: Owned + Copy + Equal>(
-  kept: Kept<T>,
-  value: T,
-  pieces: [Int],
-  done: Int,
-  sizes: (Int, Int, Int),
-) {
-  require kept.is_asked_for(value, pieces.size, sizes), kept.makes(pieces, value)
-  require 0 <= done <= pieces.size, every at in 0..done { kept.ways.has([pieces[at]]) }
-  decreases pieces.size - done
+import ../drawer { covers }
+import ../ends { End, is_at, stands_in }
+import ../expression { Expression }
+import ../kit { Kit }
+import ../redundancy { fit_together }
+import ./stacking { grouping_is_ignored, order_is_ignored, really_stacks, split_anywhere, stacked }
 
-  claim kept.can_make(value, sizes)
+// The pieces of each way in a kit's tables, which go up to `largest` parts.
+pub data Kept<T: Owned> { kit: Kit<T>, max_parts: Size, largest: Size, ways: List<List<Int>> }
 
-  if done == pieces.size {
-    grow_ends(kept, value, [], pieces, [], sizes)
-  } else {
-    (part, others) = (pieces[done], pieces.without(done))
-    reorder(kept, value, pieces, [part] + others)
-    has_kept_part(kept, part, others)
-    if kept.ways.first_where(way => is_like_part(kept, way, part, others)) is some(way) {
-      substitute(kept, value, [part], way, others)
-      reorder(kept, value, way + others, pieces.with_item_at(done, way[0]))
-      prove way == [way[0]]
-      swap_in_kept_parts(kept, value, pieces.with_item_at(done, way[0]), done + 1, sizes)
-    }
-  }
-}
+pub spec fn Kept.quantities(self) -> [Int] { @kit.stock.map(part => Int(part.quantity)) }
 
-spec fn is_like_part<T: Owned + Copy + Equal>(
-  kept: Kept<T>,
-  way: [Int],
-  part: Int,
-  others: [Int],
-) -> Bool {
-  way.size == 1
-    and stacked(kept.kit, way) == stacked(kept.kit, [part])
-    and fit_together(kept.quantities(), way, others)
-}
-
-proof fn has_kept_part<T: Owned + Copy + Equal>(kept: Kept<T>, part: Int, others: [Int]) {
-  require kept.has_every_part(), covers(kept.quantities(), [part] + others)
-  require others.size < kept.max_parts, others.size <= 1 << 48
-
-  claim any way in kept.ways { is_like_part(kept, way, part, others) }
-
-  prove fit_together(kept.quantities(), [part], others)
-}
-
-// Then the earliest piece of the middle moves to the bottom, or the latest to the top, until both
-// ends have their sizes. Each time, a kept way stands in for the longer end.
-proof fn grow_ends<T: Owned + Copy + Equal>(
-  kept: Kept<T>,
-  value: T,
-  bottom: [Int],
-  middle: [Int],
-  top: [Int],
-  sizes: (Int, Int, Int),
-) {
-  require kept.is_asked_for(value, bottom.size + middle.size + top.size, sizes)
-  require kept.makes(bottom + middle + top, value), kept.are_kept(bottom, middle, top)
-  require is_at(:bottom, bottom, middle + top), is_at(:top, top, bottom + middle)
-  require bottom.size <= sizes.0, top.size <= sizes.2
-  decreases middle.size
-
-  claim kept.can_make(value, sizes)
-
-  if bottom.size < sizes.0 {
-    if middle.find_min_by(part => part) is some(at) {
-      (part, rest) = (middle[at], middle.without(at))
-      reorder(kept, value, bottom + middle + top, [part] + bottom + (rest + top))
-      grow_end(kept, value, :bottom, part, bottom, rest + top)
-      if kept.ways.first_where(way => is_longer_end(kept, value, :bottom, way, bottom, rest + top))
-          is some(way) {
-        prove way + (rest + top) == way + rest + top
-        grow_ends(kept, value, way, rest, top, sizes)
-      }
-    }
-  } else if top.size < sizes.2 {
-    if middle.find_max_by(part => part) is some(at) {
-      (part, rest) = (middle[at], middle.without(at))
-      reorder(kept, value, bottom + middle + top, [part] + top + (bottom + rest))
-      grow_end(kept, value, :top, part, top, bottom + rest)
-      if kept.ways.first_where(way => is_longer_end(kept, value, :top, way, top, bottom + rest))
-          is some(way) {
-        reorder(kept, value, way + (bottom + rest), bottom + rest + way)
-        grow_ends(kept, value, bottom, rest, way, sizes)
+// What `add_if_needed` claims of a single part holds for every part.
+pub spec fn Kept.has_every_part<T: Owned + Copy + Equal>(self) -> Bool {
+  every part in 0..@quantities().size {
+    every others: List<Int> {
+      if 1 + others.size <= @max_parts and fit_together(@quantities(), [part], others) {
+        any way in @ways {
+          way.size == 1
+            and stacked(@kit, way) == stacked(@kit, [part])
+            and fit_together(@quantities(), way, others)
+        }
       }
     }
   }
 }
 
-spec fn is_longer_end<T: Owned + Copy + Equal>(
-  kept: Kept<T>,
-  value: T,
-  end: End,
-  way: [Int],
-  before: [Int],
-  others: [Int],
-) -> Bool {
-  way.size == before.size + 1 and is_at(end, way, others) and kept.makes(way + others, value)
+// What it claims of a join holds for every join of a kept part with a kept way.
+pub spec fn Kept.has_every_join<T: Owned + Copy + Equal>(self) -> Bool {
+  every single in @ways {
+    every way in @ways {
+      if single.size == 1 and way.size < @largest and stacked(@kit, single + way) is not none {
+        @has_stand_ins(single + way)
+      }
+    }
+  }
 }
 
-// A stand-in can't be shorter than the end that it replaces, so it keeps the stack sorted.
-proof fn grow_end<T: Owned + Copy + Equal>(
-  kept: Kept<T>,
-  value: T,
-  end: End,
-  part: Int,
-  before: [Int],
-  others: [Int],
-) {
-  spec pieces = [part] + before
-  spec size = pieces.size + others.size
+pub spec fn Kept.has_stand_ins<T: Owned + Copy + Equal>(self, pieces: [Int]) -> Bool {
+  every end: End {
+    every others: List<Int> {
+      if pieces.size + others.size <= @max_parts
+          and fit_together(@quantities(), pieces, others)
+          and is_at(end, pieces, others) {
+        any way in @ways {
+          stacked(@kit, way) == stacked(@kit, pieces)
+            and stands_in(@quantities(), end, way, pieces.size, others)
+        }
+      }
+    }
+  }
+}
 
-  require really_stacks(kept.kit), kept.has_every_join()
+// The pieces are in stock, and make the value.
+pub spec fn Kept.makes<T: Owned + Copy + Equal>(self, pieces: [Int], value: T) -> Bool {
+  covers(@quantities(), pieces) and stacked(@kit, pieces) == some(value)
+}
+
+pub spec fn Kept.takes_at_least<T: Owned + Copy + Equal>(self, value: T, size: Int) -> Bool {
+  every pieces: List<Int> {
+    if @makes(pieces, value) { pieces.size >= size }
+  }
+}
+
+// The value is made by a kept way at each end, with single kept parts between them. Each of the
+// three has the given number of pieces, and an end that has none is left out.
+pub spec fn Kept.can_make<T: Owned + Copy + Equal>(self, value: T, sizes: (Int, Int, Int)) -> Bool {
+  any bottom: List<Int> {
+    any middle: List<Int> {
+      any top: List<Int> {
+        (bottom.size, middle.size, top.size) == sizes
+          and @are_kept(bottom, middle, top)
+          and @makes(bottom + middle + top, value)
+      }
+    }
+  }
+}
+
+pub spec fn Kept.are_kept(self, bottom: [Int], middle: [Int], top: [Int]) -> Bool {
+  @is_end(bottom) and @is_end(top) and every part in middle { @ways.has([part]) }
+}
+
+pub spec fn Kept.is_end(self, pieces: [Int]) -> Bool { pieces.size == 0 or @ways.has(pieces) }
+
+pub proof fn ends_are_enough<T: Owned + Copy + Equal>(
+  kept: Kept<T>,
+  recipe: Expression,
+  value: T,
+  bottom_size: Size,
+  top_size: Size,
+) {
+  spec size = recipe.leaves().size
+
+  require really_stacks(kept.kit), kept.has_every_part(), kept.has_every_join()
+
+  // The recipe is in stock and within the limit, and nothing shorter has its value.
+  require kept.kit.value_of(recipe) == some(value), covers(kept.quantities(), recipe.leaves())
   require size <= kept.max_parts, size <= 1 << 48, kept.takes_at_least(value, size)
-  require kept.ways.has([part]), kept.is_end(before), before.size < kept.largest
-  require kept.makes(pieces + others, value), is_at(end, pieces, others)
 
-  claim any way in kept.ways { is_longer_end(kept, value, end, way, before, others) }
+  // The search may split it anywhere that its tables reach.
+  require bottom_size <= kept.largest, top_size <= kept.largest, bottom_size + top_size <= size
 
-  // The first piece of an end is a kept way already.
-  if before.size > 0 {
-    if others.size > 0 { split_anywhere(kept.kit, pieces, others) }
-    prove stacked(kept.kit, pieces) is not none
-    prove kept.has_stand_ins(pieces)
-    prove fit_together(kept.quantities(), pieces, others)
-    if kept.ways.first_where(
-      way => stacked(kept.kit, way) == stacked(kept.kit, pieces)
-        and stands_in(kept.quantities(), end, way, pieces.size, others)
-    ) is some(way) {
-      substitute(kept, value, pieces, way, others)
+  claim kept.can_make(value, (bottom_size, size - bottom_size - top_size, top_size))
 
-      // Nothing shorter makes the value, so the stand-in is as long as what it replaces.
-      prove (way + others).size >= size
-    }
-  }
-}
-
-proof fn reorder<T: Owned + Copy + Equal>(kept: Kept<T>, value: T, ours: [Int], theirs: [Int]) {
-  require really_stacks(kept.kit), kept.makes(ours, value), is_permutation(ours, theirs)
-
-  claim kept.makes(theirs, value)
-
-  order_is_ignored(kept.kit, ours, theirs)
-}
-
-proof fn substitute<T: Owned + Copy + Equal>(
-  kept: Kept<T>,
-  value: T,
-  ours: [Int],
-  theirs: [Int],
-  others: [Int],
-) {
-  require really_stacks(kept.kit), kept.makes(ours + others, value), ours.size > 0
-  require stacked(kept.kit, theirs) == stacked(kept.kit, ours),
-    fit_together(kept.quantities(), theirs, others)
-
-  claim kept.makes(theirs + others, value)
-
-  if others.size > 0 { split_anywhere(kept.kit, ours, others) }
+  grouping_is_ignored(kept.kit, recipe)
+  swap_in_kept_parts(
+    kept,
+    value,
+    recipe.leaves(),
+    0,
+    (bottom_size, size - bottom_size - top_size, top_size),
+  )
 }

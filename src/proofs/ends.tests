@@ -1,7 +1,7 @@
 // Checks, for every small scarce stack, that the real tables are as `ends_are_enough` requires.
 
-import ./samples { kit_of, plus }
-import ./tables { Tables }
+import ../samples { kit_of, plus }
+import ../tables { Tables }
 
 // Every choice of at most `room` pieces from position `from` on, each in ascending order.
 fn handfuls(unused: [Int], from: Int, room: Int) -> List<List<Int>> {

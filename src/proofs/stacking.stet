@@ -1,7 +1,7 @@
 // What a stack's value is, for proofs. If the promises are true, it depends only on the pieces.
 
-import ./expression { Expression }
-import ./kit { Kit }
+import ../expression { Expression }
+import ../kit { Kit }
 
 // Joins two values by the kit's first operation, as `Kit.value_of` does.
 pub spec fn joined<T: Owned + Copy + Equal>(kit: Kit<T>, left: T?, right: T?) -> T? {
