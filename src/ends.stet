@@ -37,19 +37,19 @@ spec fn comes_before(first: [Int], second: [Int]) -> Bool {
   }
 }
 
-// True only if, whichever `spare` other pieces lie to one side of `way`, one of its rivals could
-// stand in for it. Rivals with fewer pieces come first.
+// True only if, whichever `spare` other pieces lie to one side of `way`, one of its alternatives
+// could stand in for it. Alternatives with fewer pieces come first.
 pub fn is_redundant_at_ends(
   groups: Groups,
   quantities: [Int],
   way: GroupId,
-  rivals: [GroupId],
+  alternatives: [GroupId],
   spare: Size,
 ) -> Bool {
   spec pieces = groups.contents(Int(way))
-  proved require every rival in rivals {
-    covers(quantities, groups.contents(Int(rival)))
-      and groups.contents(Int(rival)).size <= pieces.size
+  proved require every alternative in alternatives {
+    covers(quantities, groups.contents(Int(alternative)))
+      and groups.contents(Int(alternative)).size <= pieces.size
   }
 
   claim every end: End {
@@ -58,25 +58,26 @@ pub fn is_redundant_at_ends(
           and others.size <= spare
           and is_at(end, pieces, others)
           and fit_together(quantities, pieces, others) {
-        any rival in rivals {
-          stands_in(quantities, end, groups.contents(Int(rival)), pieces.size, others)
+        any alternative in alternatives {
+          stands_in(quantities, end, groups.contents(Int(alternative)), pieces.size, others)
         }
       }
     }
   }
 
-  claim if rivals.is_empty() { not result }
+  claim if alternatives.is_empty() { not result }
 
   ours = groups.pieces(way)
-  if rivals.any(rival => ends_no_later(groups.pieces(rival), ours))
-      and rivals.any(rival => starts_no_earlier(groups.pieces(rival), ours)) {
+  if alternatives.any(alternative => ends_no_later(groups.pieces(alternative), ours))
+      and alternatives.any(alternative => starts_no_earlier(groups.pieces(alternative), ours)) {
     return true
   }
 
-  // Any other rival may spoil the order. That's only harmless if it makes the stack shorter, since
-  // that can't happen to the shortest stack for a value.
-  shorter = rivals.find_where(rival => groups.pieces(rival).size == ours.size) else rivals.size
-  is_redundant(groups, quantities, way, rivals[..shorter], spare)
+  // Any other alternative may spoil the order. That's only harmless if it makes the stack shorter,
+  // since that can't happen to the shortest stack for a value.
+  shorter = alternatives.find_where(alternative => groups.pieces(alternative).size == ours.size)
+    else alternatives.size
+  is_redundant(groups, quantities, way, alternatives[..shorter], spare)
 }
 
 fn ends_no_later(theirs: [Size], ours: [Size]) -> Bool {

@@ -32,7 +32,14 @@ pub fn Operation.join<T: Owned + Equal>(self, left: T, right: T) -> T? {
 // True of a float that isn't a number, and of any value that holds one.
 pub fn is_nan<T: Equal>(value: T) -> Bool { value != value }
 
-pub fn Kit.quantities(self) -> List<Int> { @stock.map(part => Int(part.quantity)) }
+pub fn Kit.quantities(self) -> List<Int> {
+  claim result == @supply()
+
+  @stock.map(part => Int(part.quantity))
+}
+
+// How many there are of each part, for claims.
+internal spec fn Kit.supply(self) -> [Int] { @stock.map(part => Int(part.quantity)) }
 
 // True if a recipe is just a stack of pieces, whose order and grouping make no difference.
 pub fn Kit.only_stacks(self) -> Bool {

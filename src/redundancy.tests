@@ -7,39 +7,39 @@ fn add_group(edit groups: Groups, pieces: [Int]) -> GroupId {
   groups.add(:join(0, first, rest))
 }
 
-fn drops(quantities: [Int], way: [Int], rivals: [List<Int>], spare: Size) -> Bool {
+fn drops(quantities: [Int], way: [Int], alternatives: [List<Int>], spare: Size) -> Bool {
   var groups = Groups()
-  ids = rivals.map(rival => add_group(edit groups, rival))
+  ids = alternatives.map(alternative => add_group(edit groups, alternative))
   id = add_group(edit groups, way)
   is_redundant(groups, quantities, id, ids, spare)
 }
 
 test "the first way is always kept" { expect not drops([9], [0], [], 0) }
 
-test "a rival with the same pieces, or some of them, always does as well" {
+test "an alternative with the same pieces, or some of them, always does as well" {
   expect drops([1, 1], [0, 1], [[1, 0]], 99)
   expect drops([1, 1], [0, 1], [[1]], 99)
 }
 
-test "a rival does as well only while its parts can't run out" {
+test "an alternative does as well only while its parts can't run out" {
   expect drops([1, 4], [0], [[1, 1]], 2)
   expect not drops([1, 4], [0], [[1, 1]], 3)
 }
 
-test "one spare piece can't shut out two rivals, unless they share a part" {
+test "one spare piece can't shut out two alternatives, unless they share a part" {
   expect drops([1; 6], [0, 1], [[2, 3], [4, 5]], 1)
   expect not drops([1; 6], [0, 1], [[2, 3], [3, 4]], 1)
 }
 
 // Tries every choice of up to `spare` more pieces, for one that leaves room for `way` alone.
-fn is_ever_needed(unused: [Int], way: [Int], rivals: [List<Int>], spare: Int) -> Bool {
+fn is_ever_needed(unused: [Int], way: [Int], alternatives: [List<Int>], spare: Int) -> Bool {
   if not fits(unused, way) { return false }
-  if not rivals.any(rival => fits(unused, rival)) { return true }
+  if not alternatives.any(alternative => fits(unused, alternative)) { return true }
   for part in 0..unused.size {
     if spare == 0 or unused[part] == 0 { continue }
     var rest = copy unused
     rest[part] -= 1
-    if is_ever_needed(rest, way, rivals, spare - 1) { return true }
+    if is_ever_needed(rest, way, alternatives, spare - 1) { return true }
   }
 
   false

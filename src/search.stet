@@ -320,10 +320,7 @@ fn Search.pick_ways_with(edit self, row: Row<T>) -> Bool {
 
 fn Search.picked_expression(self) -> Expression {
   proved require @picked.size == @steps.size + 1
-  proved require covers(
-    @kit.stock.map(part => Int(part.quantity)),
-    pieces_from(@tables.groups, @picked, 0),
-  )
+  proved require covers(@kit.supply(), pieces_from(@tables.groups, @picked, 0))
 
   claim is_in_stock(@kit, result)
   claim is_permutation(result.leaves(), pieces_from(@tables.groups, @picked, 0))

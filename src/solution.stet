@@ -18,7 +18,7 @@ pub type Solution<T: Owned, D: Owned> {
   pub readonly part_count: Total,
 }
 
-// What's known so far of the best solution. `at_least` has a number of parts.
+// What's known so far of the best solution. `at_least` has a total.
 pub type Progress<T: Owned, D: Owned> =
   | solved(Frozen<Solution<T, D>>)
   | at_least(Total)
@@ -58,7 +58,7 @@ fn Solution.place_of(self, need: Size) -> Int {
 pub fn Progress.least(self) -> Total? {
   match self {
     :solved(solution) => solution.part_count
-    :at_least(size) => size
+    :at_least(total) => total
     :impossible => none
   }
 }

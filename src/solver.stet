@@ -7,9 +7,9 @@
 // The work is done in steps, each of which tries one more number of parts. So a long recipe isn't
 // looked for while shorter ones might still do.
 //
-// Stocks and numbers of parts here count every copy. A step goes straight to the next total that
-// could work, and doesn't count up to it. But while a need with many copies could give way, one
-// with few is tried at every length that would cost less in all.
+// A `size` is the parts of one recipe, but stocks and totals here count every copy. A step goes
+// straight to the next total that could work, and doesn't count up to it. But while a need with
+// many copies could give way, one with few is tried at every length that would cost less in all.
 
 import ./kit { Kit }
 import ./need { Need }
@@ -77,7 +77,7 @@ pub fn Solver.solve(edit self, team: [Size], room: Total) -> Progress<T, D> fail
 
   var id = @problem(Task { need: team[0] }, caps: [], least: 1), joining = team[1..]
   loop {
-    while @problems[id].progress is :at_least(size) and size <= room {
+    while @problems[id].progress is :at_least(total) and total <= room {
       @advance(id) catch nan { fail :nan_distance(nan.need) }
     }
 
@@ -121,14 +121,14 @@ fn Solver.look_up(edit self, task: Task, stock: [Int]) -> ProblemId {
 
 // Tries the fewest parts that haven't been ruled out. That settles the problem, or rules those out.
 fn Solver.advance(edit self, id: ProblemId) fails NanDistance {
-  :at_least(size) = @problems[id].progress else return
+  :at_least(total) = @problems[id].progress else return
   var stock = @kit.quantities()
   for cap in @problems[id].caps { stock[cap.part] = cap.quantity }
 
   Task { need, others } = @problems[id].task
   progress = match others {
-    none => @attempt(id, stock, size)
-    some(_) if size > total_of(stock) => :impossible
+    none => @attempt(id, stock, total)
+    some(_) if total > total_of(stock) => :impossible
     some(rest) => {
       whole = Division {
         need,
@@ -139,7 +139,7 @@ fn Solver.advance(edit self, id: ProblemId) fails NanDistance {
       }
 
       // allow(may-not-terminate): the problems that it advances in turn have fewer needs.
-      @divide(whole, size, best: :impossible)
+      @divide(whole, total, best: :impossible)
     }
   }
 
@@ -147,7 +147,7 @@ fn Solver.advance(edit self, id: ProblemId) fails NanDistance {
 }
 
 // Takes one step in the search for a need that's alone in its problem.
-fn Solver.attempt(edit self, id: ProblemId, stock: [Int], size: Total) -> Progress<T, D>
+fn Solver.attempt(edit self, id: ProblemId, stock: [Int], total: Total) -> Progress<T, D>
     fails NanDistance {
   // The copies are alike, so each has an equal share of the stock.
   need = @problems[id].task.need
@@ -157,8 +157,8 @@ fn Solver.attempt(edit self, id: ProblemId, stock: [Int], size: Total) -> Progre
 
   if not @sweeps.has(id) { @sweeps.clear() }
   edit sweep = @sweeps.get_or_insert_by(id, () => {
-    length = Size((size + copies - 1) / copies)
-    Sweep<T, D>.new(share, goal, length, max_parts, tolerance, @extra_table_size)
+    size = Size((total + copies - 1) / copies)
+    Sweep<T, D>.new(share, goal, size, max_parts, tolerance, @extra_table_size)
   })
 
   found = sweep.step(share, goal) catch _ { fail NanDistance { need } }
@@ -178,15 +178,15 @@ fn Solver.attempt(edit self, id: ProblemId, stock: [Int], size: Total) -> Progre
   if next_size is some(longer) { :at_least(Total(longer) * copies) } else { :impossible }
 }
 
-// Returns the best solution of `size` parts that keeps to the division, or if there's none, the
+// Returns the best solution of `total` parts that keeps to the division, or if there's none, the
 // next number of parts that's worth trying. If that's no better than `best`, it returns `best`.
 fn Solver.divide(
   edit self,
   division: Division,
-  size: Total,
+  total: Total,
   take best: Progress<T, D>,
 ) -> Progress<T, D> fails NanDistance {
-  apart = @solve_apart(division, size)
+  apart = @solve_apart(division, total)
   if not apart.is_better_than(best) { return best }
 
   :solved(both) = apart else return apart
@@ -196,14 +196,15 @@ fn Solver.divide(
   var giving_up = copy division, keeping = copy division
   giving_up.for_need[part] = (taken - 1) * copies
   keeping.for_others[part] = division.stock[part] - taken * copies
-  so_far = @divide(giving_up, size, best)
+  so_far = @divide(giving_up, total, best)
 
   // If giving the part up cost nothing, keeping it can't be better.
-  if apart.is_better_than(so_far) { @divide(keeping, size, so_far) } else { so_far }
+  if apart.is_better_than(so_far) { @divide(keeping, total, so_far) } else { so_far }
 }
 
-// Solves each side of a division by itself, but stops once they take more than `size` parts in all.
-fn Solver.solve_apart(edit self, division: Division, size: Total) -> Progress<T, D>
+// Solves each side of a division by itself, but stops once they take more than `total` parts in
+// all.
+fn Solver.solve_apart(edit self, division: Division, total: Total) -> Progress<T, D>
     fails NanDistance {
   var reserved: Total = 0
   for part, quantity in division.stock { reserved += quantity - division.for_others[part] }
@@ -217,7 +218,7 @@ fn Solver.solve_apart(edit self, division: Division, size: Total) -> Progress<T,
     our_least = @problems[ours].progress.least() else return :impossible
     their_least = @problems[theirs].progress.least() else return :impossible
     least = max(our_least, reserved) + their_least
-    if least > size { return :at_least(least) }
+    if least > total { return :at_least(least) }
 
     if @problems[ours].progress is :solved(one) and @problems[theirs].progress is :solved(rest) {
       return :solved(Frozen.of(rest.plus(one)))

@@ -93,9 +93,7 @@ pub fn Tables.largest(self) -> Int { @by_size.size }
 
 // The tables were made from this stock, and there's a part in it.
 pub spec fn Tables.has_parts_of(self, kit: Kit<T>) -> Bool {
-  @quantities == kit.stock.map(part => Int(part.quantity))
-    and @by_size.size > 0
-    and @by_size[0].size > 0
+  @quantities == kit.supply() and @by_size.size > 0 and @by_size[0].size > 0
 }
 
 // Returns the values that `size` parts can make, in ascending order, apart from some that fewer
@@ -218,37 +216,38 @@ fn Tables.merge<T: Owned + Copy + Ordered>(
 
   batch.sort_with((a, b) => a.value < b.value)
   known = rows.size
-  var rivals = List<GroupId>(), cursors = List.filled(@by_size.size, 0), cursor = 0
+  var alternatives = List<GroupId>(), cursors = List.filled(@by_size.size, 0), cursor = 0
   for done, equals in batch.chunks_by(candidate => candidate.value) {
     invariant if @largest() == 0 and known == 0 { (rows.size > 0) == (done > 0) }
 
     value = equals[0].value
     found = find_row(rows[..known], value, edit cursor)
 
-    // Ways with fewer parts are rivals too, since a longer recipe for a value is never listed.
-    rivals.clear()
+    // Ways with fewer parts are alternatives too, since a longer recipe for a value is never
+    // listed.
+    alternatives.clear()
     for index, smaller in @by_size {
-      invariant @are_rivals(rivals)
+      invariant @are_alternatives(alternatives)
 
       if find_row(smaller, value, edit cursors[index]) is some(at) {
-        rivals.extend(smaller[at].ways)
+        alternatives.extend(smaller[at].ways)
       }
     }
 
-    if found is some(at) { rivals.extend(rows[at].ways) }
-    earlier = rivals.size
+    if found is some(at) { alternatives.extend(rows[at].ways) }
+    earlier = alternatives.size
     for tried, candidate in equals {
       invariant @is_extension_of(old self) and @are_next_rows(rows)
-      invariant earlier <= rivals.size and @are_next_ways(rivals[earlier..])
-      invariant tried == 0 or rivals.size > 0
+      invariant earlier <= alternatives.size and @are_next_ways(alternatives[earlier..])
+      invariant tried == 0 or alternatives.size > 0
 
-      @add_if_needed(candidate.origin, edit rivals)
+      @add_if_needed(candidate.origin, edit alternatives)
     }
 
     if found is some(at) {
-      rows[at].ways.extend(rivals[earlier..])
-    } else if rivals.size > earlier {
-      rows.push(Row { value, ways: rivals[earlier..] })
+      rows[at].ways.extend(alternatives[earlier..])
+    } else if alternatives.size > earlier {
+      rows.push(Row { value, ways: alternatives[earlier..] })
     }
   }
 
@@ -259,7 +258,7 @@ fn Tables.merge<T: Owned + Copy + Ordered>(
 // Adds a group to the ways of making one value, unless they can always stand in for it.
 fn Tables.add_if_needed(edit self, origin: Origin, edit ways: List<GroupId>) {
   proved require @is_next(origin)
-  proved require @are_rivals(ways)
+  proved require @are_alternatives(ways)
 
   claim @is_extension_of(old self)
   claim (old ways).is_prefix_of(ways) and ways.size > 0 and @are_next_ways(ways[(old ways).size..])

@@ -26,7 +26,7 @@ pub fn model_plan<T: Owned + Copy + Equal + Spelled, D: Owned + Copy + Ordered>(
         total = List.filled_by(used.size, part => drawn[part] + used[part])
         if not is_within(kit, total) { continue }
         longer = distances + [distance]
-        if next.get(total) is some(rival) and rival <= longer { continue }
+        if next.get(total) is some(known) and known <= longer { continue }
         next[total] = longer
       }
     }
@@ -49,7 +49,7 @@ fn options_for<T: Owned + Copy + Equal + Spelled, D: Owned + Copy + Ordered>(
     for made in of_size {
       used = made.used.map(count => count * need.copies)
       distance = need.goal.distance(made.value, need.goal.target)
-      if options.get(used) is some(rival) and rival <= distance { continue }
+      if options.get(used) is some(known) and known <= distance { continue }
       if distance <= need.tolerance and is_within(kit, used) { options[used] = distance }
     }
   }

@@ -4,8 +4,8 @@
 // This shows that no value is lost by that. Whatever the shortest recipe for a value uses, one as
 // short can be made of kept ways, split as the search splits it.
 //
-// It supposes that `add_if_needed` was offered every part and every join, each with rivals of the
-// same value. As for every other kit, that's only tested.
+// It supposes that `add_if_needed` was offered every part and every join, each with alternatives of
+// the same value. As for every other kit, that's only tested.
 
 part ends_steps
 
@@ -19,17 +19,15 @@ import ./stacking { grouping_is_ignored, order_is_ignored, really_stacks, split_
 // The pieces of each way in a kit's tables, which go up to `largest` parts.
 pub data Kept<T: Owned> { kit: Kit<T>, max_parts: Size, largest: Size, ways: List<List<Int>> }
 
-pub spec fn Kept.quantities(self) -> [Int] { @kit.stock.map(part => Int(part.quantity)) }
-
 // What `add_if_needed` claims of a single part holds for every part.
 pub spec fn Kept.has_every_part<T: Owned + Copy + Equal>(self) -> Bool {
-  every part in 0..@quantities().size {
+  every part in 0..@kit.supply().size {
     every others: List<Int> {
-      if 1 + others.size <= @max_parts and fit_together(@quantities(), [part], others) {
+      if 1 + others.size <= @max_parts and fit_together(@kit.supply(), [part], others) {
         any way in @ways {
           way.size == 1
             and stacked(@kit, way) == stacked(@kit, [part])
-            and fit_together(@quantities(), way, others)
+            and fit_together(@kit.supply(), way, others)
         }
       }
     }
@@ -51,11 +49,11 @@ pub spec fn Kept.has_stand_ins<T: Owned + Copy + Equal>(self, pieces: [Int]) -> 
   every end: End {
     every others: List<Int> {
       if pieces.size + others.size <= @max_parts
-          and fit_together(@quantities(), pieces, others)
+          and fit_together(@kit.supply(), pieces, others)
           and is_at(end, pieces, others) {
         any way in @ways {
           stacked(@kit, way) == stacked(@kit, pieces)
-            and stands_in(@quantities(), end, way, pieces.size, others)
+            and stands_in(@kit.supply(), end, way, pieces.size, others)
         }
       }
     }
@@ -64,7 +62,7 @@ pub spec fn Kept.has_stand_ins<T: Owned + Copy + Equal>(self, pieces: [Int]) -> 
 
 // The pieces are in stock, and make the value.
 pub spec fn Kept.makes<T: Owned + Copy + Equal>(self, pieces: [Int], value: T) -> Bool {
-  covers(@quantities(), pieces) and stacked(@kit, pieces) == some(value)
+  covers(@kit.supply(), pieces) and stacked(@kit, pieces) == some(value)
 }
 
 pub spec fn Kept.takes_at_least<T: Owned + Copy + Equal>(self, value: T, size: Int) -> Bool {
@@ -105,7 +103,7 @@ pub proof fn ends_are_enough<T: Owned + Copy + Equal>(
   require really_stacks(kept.kit), kept.has_every_part(), kept.has_every_join()
 
   // The recipe is in stock and within the limit, and nothing shorter has its value.
-  require kept.kit.value_of(recipe) == some(value), covers(kept.quantities(), recipe.leaves())
+  require kept.kit.value_of(recipe) == some(value), covers(kept.kit.supply(), recipe.leaves())
   require size <= kept.max_parts, size <= 1 << 48, kept.takes_at_least(value, size)
 
   // The search may split it anywhere that its tables reach.

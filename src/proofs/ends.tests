@@ -43,11 +43,12 @@ fn kept_ways(kit: Kit<Int>, max_parts: Size, largest: Size) -> List<List<Int>> {
 }
 
 fn expect_stand_ins(kit: Kit<Int>, ways: [List<Int>], pieces: [Int], all_others: [List<Int>]) {
-  rivals = ways.filter(way => length(kit, way) == length(kit, pieces) and way.size <= pieces.size)
+  alternatives =
+    ways.filter(way => length(kit, way) == length(kit, pieces) and way.size <= pieces.size)
   for others in all_others {
     if not fits(kit, pieces + others) { continue }
 
-    in_stock = rivals.filter(rival => fits(kit, rival + others))
+    in_stock = alternatives.filter(alternative => fits(kit, alternative + others))
     if pieces.size == 1 {
       expect not in_stock.is_empty()
       continue
@@ -55,7 +56,9 @@ fn expect_stand_ins(kit: Kit<Int>, ways: [List<Int>], pieces: [Int], all_others:
 
     for end in End.all {
       if not lies_at(end, pieces, others) { continue }
-      expect in_stock.any(rival => rival.size < pieces.size or lies_at(end, rival, others))
+      expect in_stock.any(
+        alternative => alternative.size < pieces.size or lies_at(end, alternative, others)
+      )
     }
   }
 }

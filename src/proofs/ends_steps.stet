@@ -56,16 +56,16 @@ spec fn is_like_part<T: Owned + Copy + Equal>(
 ) -> Bool {
   way.size == 1
     and stacked(kept.kit, way) == stacked(kept.kit, [part])
-    and fit_together(kept.quantities(), way, others)
+    and fit_together(kept.kit.supply(), way, others)
 }
 
 proof fn has_kept_part<T: Owned + Copy + Equal>(kept: Kept<T>, part: Int, others: [Int]) {
-  require kept.has_every_part(), covers(kept.quantities(), [part] + others)
+  require kept.has_every_part(), covers(kept.kit.supply(), [part] + others)
   require others.size < kept.max_parts, others.size <= 1 << 48
 
   claim any way in kept.ways { is_like_part(kept, way, part, others) }
 
-  prove fit_together(kept.quantities(), [part], others)
+  prove fit_together(kept.kit.supply(), [part], others)
 }
 
 // Then the earliest piece of the middle moves to the bottom, or the latest to the top, until both
@@ -146,10 +146,10 @@ proof fn grow_end<T: Owned + Copy + Equal>(
     if others.size > 0 { split_anywhere(kept.kit, pieces, others) }
     prove stacked(kept.kit, pieces) is not none
     prove kept.has_stand_ins(pieces)
-    prove fit_together(kept.quantities(), pieces, others)
+    prove fit_together(kept.kit.supply(), pieces, others)
     if kept.ways.first_where(
       way => stacked(kept.kit, way) == stacked(kept.kit, pieces)
-        and stands_in(kept.quantities(), end, way, pieces.size, others)
+        and stands_in(kept.kit.supply(), end, way, pieces.size, others)
     ) is some(way) {
       substitute(kept, value, pieces, way, others)
 
@@ -176,7 +176,7 @@ proof fn substitute<T: Owned + Copy + Equal>(
 ) {
   require really_stacks(kept.kit), kept.makes(ours + others, value), ours.size > 0
   require stacked(kept.kit, theirs) == stacked(kept.kit, ours),
-    fit_together(kept.quantities(), theirs, others)
+    fit_together(kept.kit.supply(), theirs, others)
 
   claim kept.makes(theirs + others, value)
 

@@ -28,7 +28,8 @@ spec fn is_cheapest(
   }
 }
 
-// Shutting a rival out takes `cost` pieces more, if its scarce parts, counted[earlier..], are new.
+// Shutting an alternative out takes `cost` pieces more, if its scarce parts, counted[earlier..],
+// are new.
 proof fn shutting_out_costs(
   quantities: [Int],
   ours: [Int],

@@ -3,7 +3,7 @@ part of search
 // The drawer has the whole stock, there's a choice of ways for each of `operands` operands, and
 // they leave `parts_left` parts to place.
 spec fn Search.is_ready(self, operands: Int, parts_left: Int) -> Bool {
-  @drawer.unused == @kit.stock.map(part => Int(part.quantity))
+  @drawer.unused == @kit.supply()
     and @choices.size == operands
     and are_uniform(@tables.groups, @choices)
     and @parts_left() == parts_left
@@ -29,9 +29,7 @@ spec fn Search.has_beaten(self, to_beat: D?) -> Bool {
 
 // It's looking for a single part, in tables that were made from its own stock.
 spec fn Search.wants_one_part(self) -> Bool {
-  @size == 1
-    and @steps.size == 0
-    and @tables.quantities == @kit.stock.map(part => Int(part.quantity))
+  @size == 1 and @steps.size == 0 and @tables.quantities == @kit.supply()
 }
 
 spec fn way_size(groups: Groups, ways: [GroupId]) -> Int {

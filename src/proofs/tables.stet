@@ -16,7 +16,7 @@ spec fn Tables.are_next_ways(self, ways: [GroupId]) -> Bool {
 }
 
 // They're in stock, and none is too long for that table.
-spec fn Tables.are_rivals(self, ways: [GroupId]) -> Bool {
+spec fn Tables.are_alternatives(self, ways: [GroupId]) -> Bool {
   every way in ways {
     Int(way) < @groups.count()
       and covers(@quantities, @groups.contents(Int(way)))
