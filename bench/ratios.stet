@@ -2,11 +2,8 @@
 // test/ratios.sh runs it. Only ratios are checked, so it doesn't matter how fast the machine is.
 
 import random
-import spareparts { Goal, Kit, Need, Operation, Part }
-
-fn add(a: F64, b: F64) -> F64? { a + b }
-fn subtract(a: F64, b: F64) -> F64? { a - b }
-fn gap(value: F64, target: F64) -> F64 { (value - target).abs() }
+import spareparts { Goal, Kit, Need, Operation }
+import ./kits { adding, gap, kit_of, stacking, subtracting }
 
 // Stacking is adding that's promised to be associative.
 type Joins = stacking | adding | stacking_or_subtracting
@@ -15,21 +12,13 @@ type Joins = stacking | adding | stacking_or_subtracting
 type Case { joins: Joins, values: List<Int>, quantity: Size, target: Int, part_count: Size }
 
 fn Case.kit(self) -> Kit<F64> {
-  var operations: List<Operation<F64>> = [
-    Operation {
-      symbol: "+",
-      apply: add,
-      is_commutative: true,
-      is_associative: @joins is not :adding,
-      is_monotonic: true,
-    },
-  ]
-
-  if @joins is :stacking_or_subtracting {
-    operations.push(Operation { symbol: "-", apply: subtract, is_monotonic: true })
+  operations: List<Operation<F64>> = match @joins {
+    :stacking => [stacking()]
+    :adding => [adding()]
+    :stacking_or_subtracting => [stacking(), subtracting()]
   }
 
-  Kit { stock: @values.map(value => Part { value: F64(value), quantity: @quantity }), operations }
+  kit_of(@values, @quantity, operations)
 }
 
 fn Case.goal(self) -> Goal<F64, F64> {
