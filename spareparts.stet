@@ -86,10 +86,23 @@ pub fn closest<T: Owned + Copy + Ordered, D: Owned + Copy + Ordered>(
   var sweep = sweeping.Sweep<T, D>.new(kit, goal, 1, max_parts, none, extra_table_size)
   var recipes = List<Recipe<T, D>>()
   while sweep.next_size is not none {
+    invariant sweep.keeper.longest <= max_parts and sweep.tolerance is none
     invariant every recipe in recipes {
       checked.is_sound(kit, goal, recipe)
         and recipe.part_count <= max_parts
         and if sweep.next_size is some(size) { recipe.part_count < size }
+    }
+
+    invariant every later in 0..recipes.size {
+      every earlier in 0..later {
+        recipes[earlier].part_count < recipes[later].part_count
+          and recipes[later].distance < recipes[earlier].distance
+      }
+    }
+
+    invariant if recipes.last() is some(last) { identical(sweep.to_beat, some(last.distance)) }
+    invariant if has_parts {
+      if recipes.size == 0 { sweep.wants_any_part() } else { recipes[0].part_count == 1 }
     }
 
     if sweep.step(kit, goal) is some(recipe) { recipes.push(recipe) }

@@ -17,6 +17,12 @@ pub type Sweep<T: Owned, D: Owned> {
   pub readonly to_beat: D? = none,
   pub readonly keeper: TableKeeper<T>,
 }
+  claim if @next_size is some(size) { 1 <= size <= @keeper.longest }
+
+// It's about to look for the closest single part, and will take one at any distance.
+pub spec fn Sweep.wants_any_part(self) -> Bool {
+  @next_size == 1 and @tolerance is none and @to_beat is none and @keeper.tables.max_parts == 0
+}
 
 // It begins at `first_size` parts, so shorter recipes have to be ruled out already.
 pub fn Sweep.new(
@@ -48,6 +54,26 @@ pub fn Sweep.step<T: Owned + Copy + Ordered, D: Owned + Copy + Ordered>(
   kit: Kit<T>,
   goal: Goal<T, D>,
 ) -> Recipe<T, D>? fails NotANumber {
+  // It goes up one part at a time, within the same limit.
+  claim @keeper.longest == old @keeper.longest and identical(@tolerance, old @tolerance)
+  claim if @next_size is some(next) { (old @next_size) == next - 1 }
+
+  // A recipe has the size that was next, and is the one to beat from then on.
+  claim if succeeds and result is some(recipe) {
+    is_sound(kit, goal, recipe)
+      and (old @next_size) == recipe.part_count
+      and identical(@to_beat, some(recipe.distance))
+      and if (old @to_beat) is some(bar) { recipe.distance < bar }
+  }
+
+  claim if succeeds and result is none and @tolerance is none { identical(@to_beat, old @to_beat) }
+  claim if fails { fails :distance and can_meet_nan(kit, goal, @keeper.longest) }
+
+  // If there's any part, the search for a single one finds it.
+  claim if succeeds and (old self).wants_any_part() and kit.stock.any(part => part.quantity > 0) {
+    result is not none
+  }
+
   size = @next_size.take() else return none
   if @is_too_tall(kit, goal, size) or not @keeper.prepare(kit, goal, size) { return none }
   if size < @keeper.longest { @next_size = size + 1 }
