@@ -15,6 +15,8 @@ pub fn Setbacks.note_search(edit self, part: Size, has_failed: Bool) {
 // Returns a part that more is used of than `stock` has. If there are several, it's the most urgent,
 // and the earliest of those.
 pub fn Setbacks.worst_shortage(self, used: [Int], stock: [Int]) -> Size? {
+  require used.size == stock.size
+
   var worst: Size? = none
   for part, count in used {
     if count <= stock[part] { continue }
