@@ -1,16 +1,19 @@
 # spareparts
 
-The exact resistor, gear ratio or spacer that you need is rarely in the drawer. Give this Stet
-package your stock, your ways of joining two values and your measure of distance. It returns the
-closest recipe for each number of parts, as an expression. It can also plan a whole job, where
-several values have to come from one drawer.
+The exact resistor, gear ratio or spacer that you need is rarely in the drawer. This Stet package
+works out how to make it from the parts that you do have. You give it your stock, your ways of
+joining two values and your measure of distance, and it has two calls:
 
-## Start here
-Add it to your project, where DIR is this folder:
+- `closest` returns the closest recipe for one target, for each number of parts.
+- `plan` returns a recipe for each of several targets, when they all have to come from one drawer.
+
+Add it to your project with this command, where DIR is this folder:
 
     stet add DIR local/spareparts
 
-This makes 1,234 ohms:
+## Finding the closest recipe
+This program makes 1,234 ohms from four kinds of resistor. Save it as ohms.stet, and run it with
+`stet run ohms.stet`.
 
 ```stet
 import local/spareparts { Goal, Kit, Operation, Part }
@@ -49,31 +52,59 @@ fn main() {
 1235.00 = 1000 + (470 || 470)
 1233.99 = 2200 || (470 + (2200 + (470 || (100 + 100))))
 ```
-Four and five parts get no closer than three, so they aren't listed. demo/ has this program, and two
-with values of their own types: one picks a lathe's gears, and one stacks fractions of an inch.
+The recipes come shortest first, so the last is the closest. Four and five parts get no closer than
+three, so they aren't listed. The work grows exponentially with `max_parts`, so start at 4 and go up
+by one. The call fails with `NotANumber` if a part, the target or a distance that it meets is NaN.
+
+Each recipe has an `expression`, a `part_count`, a `value` and a `distance`. An expression is
+`:part(position)` or `:join(operation, left, right)`, whose numbers are positions in the kit's two
+lists, counted from 0. The kit can do three things with one:
+- `kit.format(expression)` writes it as text.
+- `kit.format_with(expression, name)` does so with your own name for each position in the stock.
+- `kit.evaluate(expression)` returns its value, or none if one of its joins has no result.
 
 ## Planning a job
 A job is a list of needs. A recipe meets a need if it has at most `max_parts` parts, and its
-distance is no more than `tolerance`. With the same kit, as in demo/job.stet:
+distance is no more than `tolerance`. This program takes two resistances from the same drawer.
 
 ```stet
+import local/spareparts { Goal, Kit, Need, Operation, Part }
+
+fn series(a: F64, b: F64) -> F64? { a + b }
+fn parallel(a: F64, b: F64) -> F64? { 1.0 / (1.0 / a + 1.0 / b) }
+fn error_ppm(ohms: F64, target: F64) -> F64 { ((ohms / target - 1.0).abs() * 1e6).round() }
+
 fn ohms(target: F64) -> Goal<F64, F64> { Goal { target, distance: error_ppm, is_monotonic: true } }
-```
-```stet
-plan = spareparts.plan(kit, [
-  Need { goal: ohms(1234.0), max_parts: 4, tolerance: 10_000.0 },
-  Need { goal: ohms(1100.0), max_parts: 4, tolerance: 0.0 },
-])
 
-for recipe in plan.recipes {
-  Console.print("{recipe.value.to_fixed(2)} = {kit.format(recipe.expression)}")
+fn main() {
+  kit = Kit<F64> {
+    stock: [
+      Part { value: 100.0, quantity: 2 },
+      Part { value: 470.0, quantity: 3 },
+      Part { value: 1000.0, quantity: 1 },
+      Part { value: 2200.0, quantity: 2 },
+    ],
+    operations: [
+      Operation { symbol: "+", apply: series, is_commutative: true, is_monotonic: true },
+      Operation { symbol: "||", apply: parallel, is_commutative: true, is_monotonic: true },
+    ],
+  }
+
+  plan = spareparts.plan(kit, [
+    Need { goal: ohms(1234.0), max_parts: 4, tolerance: 10_000.0 },
+    Need { goal: ohms(1100.0), max_parts: 4, tolerance: 0.0 },
+  ])
+
+  for recipe in plan.recipes {
+    Console.print("{recipe.value.to_fixed(2)} = {kit.format(recipe.expression)}")
+  }
+
+  for pick in plan.picks {
+    Console.print("take {pick.quantity} of {kit.stock[pick.position].value}")
+  }
+
+  Console.print("left: {plan.left.stock.map(part => part.quantity)}")
 }
-
-for pick in plan.picks {
-  Console.print("take {pick.quantity} of {kit.stock[pick.position].value}")
-}
-
-Console.print("left: {plan.left.stock.map(part => part.quantity)}")
 ```
 ```text
 1235.00 = 1000 + (470 || 470)
@@ -86,28 +117,16 @@ left: [2, 1, 0, 0]
 The plan has the fewest parts in total. Among such plans, the first need is as close as it can be,
 then the second, and so on. The same input always gives the same plan.
 
-### Several copies
-A need is for one copy unless it says `copies`. All of its copies are built from one recipe, where
-two equal needs in the list may come out differently. With a hundred of each of those resistors, as
-in demo/boards.stet:
+A plan's `recipes` are in the order of the needs, and its `picks` are in the order of the stock.
+Its `left` is the kit for the next job, where a part that was used up stays with a quantity of 0.
 
-```stet
-plan = spareparts.plan(kit, [
-  Need { goal: ohms(1234.0), max_parts: 3, tolerance: 810.0, copies: 8 },
-])
-```
-```text
-1235.00 = 1000 + (470 || 470)
-take 16 of 470
-take 8 of 1000
-left: [100, 84, 92, 100]
-```
-The limit, the tolerance and all that the recipe reports are for a single copy. The pick list counts
-every copy, and so does the total that the plan keeps as low as it can.
+A need is for one copy unless it says otherwise, as with `copies: 8`. All of its copies are built
+from one recipe, whereas two equal needs in the list may come out differently. The limit, the
+tolerance and all that the recipe reports are for a single copy. The pick list counts every copy,
+and so does the total that the plan keeps as low as it can.
 
-### When there's no plan
-A job fails with the first of these cases of `NoPlan` that applies. Each holds a position in your
-stock or your list of needs, counted from 0, and prints as a sentence.
+If there's no plan, the call fails with the first of these cases of `NoPlan` that applies. Each
+holds a position in your stock or your list of needs, and prints as a sentence.
 
 | Failure | What it names |
 |-|-|
@@ -118,29 +137,13 @@ stock or your list of needs, counted from 0, and prints as a sentence.
 | `:out_of_reach` | The first need that has no one recipe for all of its copies, even with the whole stock to itself. |
 | `:runs_short` | The first need that can't be met together with all those before it. |
 
-## The calls
-| Call | What it returns |
-|-|-|
-| `closest(kit, goal, max_parts)` | The recipes, shortest first, so the last is the closest. Each has an `expression`, a `part_count`, a `value` and a `distance`. It fails with `NotANumber` if a part, the target or a distance that it meets is NaN. |
-| `plan(kit, needs)` | A plan, with `recipes`, one for each need in order; `picks`, each `position` of the stock that's used, in order, with its `quantity` for every copy; and `left`, the kit for the next job. It fails with `NoPlan`. |
-| `kit.format(expression)` | The expression as text. |
-| `kit.format_with(expression, name)` | The same, with your own name for each position in the stock. |
-| `kit.evaluate(expression)` | Its value, or none if one of its joins has no result. |
+## Describing your own parts
+Values and distances can be of any types that have `<`. An operation returns none for a pair that it
+can't join.
 
-An expression is `:part(position)` or `:join(operation, left, right)`, whose numbers are positions
-in the kit's two lists. Values and distances can be of any types that have `<`. If yours is a
-record, read about its order under "Promises, and speed".
-
-An operation returns none for a pair that it can't join. Your operations and your distance may be
-tried on values that the stock can't make, such as `3 - 3` when there's only one 3. So use
-`checked_mul` and the like where an integer could overflow, and don't divide by one that could be 0.
-If your functions treat equal values differently, as `1.0 / x` does 0.0 and -0.0, the closest recipe
-or the best plan can be missed.
-
-## Promises, and speed
-By default the search assumes nothing about your functions. A promise usually makes it faster.
-Promises are believed, so a false one can make it miss the closest recipe or the best plan, or
-refuse a job that could be done. What it returns still keeps the proved rules below.
+By default the search assumes nothing about your functions. You can make these promises about them,
+which usually make it faster. The two monotonic ones matter most, since together they let it use
+binary search.
 
 | Promise | What you vouch for |
 |-|-|
@@ -149,30 +152,80 @@ refuse a job that could be done. What it returns still keeps the proved rules be
 | An operation's `is_monotonic` | With either value held still, the results only rise or only fall as the other grows. That's true of `+`, `-` and `*`, and of `/` by a positive number, but not of `(a - b).abs()`. |
 | The goal's `is_monotonic` | The distance never shrinks as a value moves away from the target. The search then stops at an exact hit. |
 
-**In both monotonic promises, "grows" and "moves away" go by your type's own `<`,** as do "rise",
-"fall" and "shrinks". A record compares field by field. So a fraction that's just a top and a bottom
-puts 1/2 before 1/16, and neither promise is true of it, even for adding. You'd get wrong answers,
-with no warning. Either keep fractions as whole numbers of one unit, such as sixteenths, or put
-their size first, as demo/fractions.stet does for its values and its distances:
+### Warnings
+- **Promises are believed.** A false one can make the search miss the closest recipe or the best
+  plan, or refuse a job that could be done, and nothing tells you so.
+- **The monotonic promises go by your type's own `<`,** and a record compares field by field. So a
+  fraction that's just a top and a bottom puts 1/2 before 1/16, and neither promise is true of it,
+  even for adding. Either keep fractions as whole numbers of one unit, such as sixteenths, or put
+  their size first, as demo/fractions.stet does for its values and its distances. Keep those in
+  lowest terms with each bottom above zero, and do the arithmetic on the tops and bottoms. The order
+  is then exact for tops and bottoms of up to ten million.
+- **Your functions may be tried on values that the stock can't make,** such as `3 - 3` when there's
+  only one 3. So use `checked_mul` and the like where an integer could overflow, and don't divide by
+  one that could be 0.
+- **Values that compare equal are merged.** If your functions treat them differently, as `1.0 / x`
+  does 0.0 and -0.0, that does the same harm as a false promise.
+- **Equal entries in the stock aren't pooled,** so give equal parts as one `Part` with a quantity.
+  Listing them one by one can turn seconds into minutes, and copies can't be spread over them. Two
+  entries of 5, with one of each, can make 5 + 5, but a need for two copies of 5 is out of reach.
 
-```stet
-data Fraction { size: F64, top: Int, bottom: Int }
-Fraction is Ordered
+## Running the demos, the tests and the benchmark
+Run these commands in this folder.
 
-// It's put in lowest terms, so that equal fractions compare equal.
-fn fraction(top: Int, bottom: Int) -> Fraction {
-  common = top.gcd(bottom)
-  Fraction { size: F64(top) / F64(bottom), top: top / common, bottom: bottom / common }
-}
-```
-Do the arithmetic on the tops and bottoms, and keep each bottom above zero. The order is then exact
-for tops and bottoms of up to ten million.
+| Command | What it does |
+|-|-|
+| `stet run demo/resistors.stet` | It runs a demo, here the first example above. |
+| `stet test --scripts` | It runs the tests, and the scripts in test/. |
+| `stet prove` | It checks the proofs. |
+| `stet build bench/main.stet -o tmp/bench && tmp/bench` | It times each row of the tables below, in about a minute. Add a word, as in `tmp/bench gauge`, to time only the cases that contain it. |
 
-The monotonic promises matter most, since together they let it use binary search. But they can cost
-time if your operations refuse most pairs: six gears out of 25 take twice as long with them.
+demo/job.stet is the second example, and demo/boards.stet plans eight copies of one need. Two more
+have values of their own types: demo/gears.stet picks a lathe's gears, and demo/fractions.stet
+stacks fractions of an inch.
 
-The work still grows exponentially with `max_parts`, so start at 4 and go up by one. These times are
-from bench/main.stet, on one core, with targets that can't be hit exactly. None took over 130 MB.
+## What's proved, and what's only tested
+These rules are **proved of `closest`,** whether or not your promises are true:
+- No recipe uses more of a part than is in stock, or more than `max_parts` parts.
+- Following a recipe with your operations gives exactly its reported value, and so does `evaluate`.
+  Its distance and its number of parts are right too.
+- A recipe with more parts is listed only if it's strictly closer than every shorter one listed.
+- If there's a part in stock, and `max_parts` isn't 0, the list starts with a one-part recipe.
+- A NaN in the stock or the target is always refused. The only other failure is for something that
+  the stock can really make within `max_parts`, whose distance is NaN.
+
+These are **proved of `plan`,** also whether or not your promises are true:
+- The recipes together, with every copy, use no more of a part than is in stock. The pick list is
+  just what they use, and the kit that's left has the rest, with the same values and operations.
+- There's one recipe for each need, within its limit and its tolerance. Following it gives exactly
+  its reported value, and its distance and its number of parts are right too.
+- A NaN in the stock is always refused. Failing that, so is one in a target or a tolerance, and
+  failing those, so is the first need for 0 copies. What's named really has that fault.
+
+Some of them hold because they're **checked on every call.** Each recipe is worked out afresh from
+its expression. `closest` passes over one that turns out no closer, and `plan` would panic if its
+recipes overdrew the stock or missed their needs.
+
+The proofs are about calls that return. They're checked for `Int`, and for the types and functions
+in demo/ and bench/. To have one checked for yours, repeat its claim from spareparts.stet on a
+function of your own that makes the call, and write out the `checked.` and `plans.` helpers, which
+you can't import.
+
+The rest is **only tested:**
+- That the recipes are the closest is only tested. Some steps toward it are proved, in the binary
+  search and in what the tables may drop, but they don't add up to the whole. It's only tested that
+  the search tries every join that matters, uses your promises rightly and doesn't stop too soon.
+- That a plan is the best, and that a job is only refused when it can't be done, are only tested. So
+  are which need is named then, and what a job does with a NaN distance.
+- The speed is only tested. So is what `format` writes, and that a call ends and doesn't panic.
+
+The tests compare both calls with models that try everything, on small random stocks of whole
+numbers, floats and records. Those go up to stacks of 24 parts, and jobs of five needs. Other tests
+make false promises at random, or run large jobs within a limit on steps.
+
+## How long it takes
+These times are from bench/main.stet, on one core, and no case took over 130 MB. The first table is
+for `closest`, with targets that can't be hit exactly.
 
 | Stock | Operations | `max_parts` | Time |
 |-|-|-:|-:|
@@ -186,29 +239,7 @@ from bench/main.stet, on one core, with targets that can't be hit exactly. None 
 | 5 spacers, 20 of each | stacking | 60 | 0.2 s |
 | 5 spacers, 100 of each | stacking | 100 | 0.06 s |
 
-If you only stack parts that are all above zero, and make every promise, both calls stop at the
-length where every stack is too tall. A limit beyond that costs nothing. The package finds this out
-by trying your operation on the parts, so it goes on to the limit if one of them can make a stack
-smaller, as a negative shim or a resistor in parallel does. It may also do so if your operation caps
-or refuses stacks that are less than twice your target.
-
-A search that stops at an exact hit takes about as long as it would with that length as its limit.
-
-It keeps tables of what up to half of a recipe's parts can make, however large they get. It adds
-tables for more parts while each stays within `extra_table_size`, an optional last argument of
-`closest` and `plan` that's 250,000 entries by default.
-
-Two things can turn seconds into minutes:
-- **Listing equal parts one by one.** They aren't pooled, so give them as one `Part` with a
-  quantity.
-- **Operations that refuse most pairs,** as in demo/gears.stet, since the search steps over those
-  one at a time. Six gears out of 40 take two minutes, or 18 s if `extra_table_size` is a million.
-
-### How long a job takes
-A job costs what the recipes that it has to try cost, so a generous limit is free when short recipes
-will do. A need's copies share one search, however many they are. Needs that hardly compete for
-parts are quick, wherever they stand in the list. These times are from bench/main.stet too, and none
-took over 130 MB.
+The second is for `plan`.
 
 | Stock | Needs | Limit | Outcome | Time |
 |-|-|-:|-|-:|
@@ -216,96 +247,42 @@ took over 130 MB.
 | 144 resistors, 10 of each | 100, all different, within 1,000 ppm | 8 | 202 parts | 0.01 s |
 | 144 resistors, one of each | 12 values and then the same 12, within 10,000 ppm | 3 | 36 parts | 0.01 s |
 | 144 resistors, one of each | 8 of 1,234, within 1,000 ppm | 8 | 22 parts | 2 s |
-| 144 resistors, one of each | 10 of the same | 8 | 28 parts | 11 s |
-| 144 resistors, a million of each | 8 of the same, each for a million copies | 8 | 22 parts a set | 2 s |
+| 144 resistors, one of each | 10 of 1,234, within 1,000 ppm | 8 | 28 parts | 11 s |
+| 144 resistors, a million of each | 8 of those, each for a million copies | 8 | 22 parts a set | 2 s |
 | 5 spacers, 50 of each | 21,785, exactly | 100 | 98 parts | 0.5 s |
 | 87 gauge blocks, one of each | 700, exactly | 87 | Out of reach | 0.001 s |
 | 87 gauge blocks, one of each | 68,315, 68,325 and 68,335, exactly | 6 or 87 | 16 parts | 0.5 s |
 | 87 gauge blocks, one of each | Those and 68,345 | 6 | Runs short | 1.6 s |
 | 87 gauge blocks, one of each | Those and 68,345 | 7 | 24 parts | 14 s |
 
-A plan never gives up the fewest parts to be quick. So these jobs are slow, as are any with equal
-parts listed one by one, or with a large set of gears:
-- **Many needs that want the same scarce parts.** Each one more can multiply the time and the
-  memory. Twelve needs of 1,234 from one of each resistor take three minutes and 500 MB. So it is
-  with different needs that use up most of the parts near them: from that stock, two channels of 16
-  values take under a second, and two of 24 can take minutes. It's worse if they ask for many
-  different numbers of copies, since there are then more ways to share a part out.
-- **A need that takes a long recipe.** By itself, that costs about as much as `closest` does. If it
-  competes with others, it costs that again each time that it's tried with other parts, and more if
-  several such needs take turns.
-- **A need with a generous limit that can't do without a part, if a need with far more copies wants
-  all of that part.** A long recipe for the few would beat one more part in each of the many, so
-  those lengths have to be ruled out, up to the limit. Give such a need a limit that you'd really
-  build.
-- **A job that can't be done, if its limits are generous.** Before it gives up on a need, it may
-  have to try every length up to the limit. For 8 parts out of 144 resistors, that won't end in
-  practice.
+A generous limit is free in three cases. A search that stops at an exact hit takes about as long as
+it would with that length as its limit. A job only pays for the recipes that it has to try, and a
+need's copies share one search. And if you only stack parts, and make every promise, both calls stop
+at the length where every stack is too tall. They go on to the limit if a part can make a stack
+smaller, as a negative shim or a resistor in parallel does, and may do so if your operation caps or
+refuses stacks that are less than twice your target.
 
-For stacks of parts above zero, those last two only go on until every stack is too tall.
+The search keeps tables of what up to half of a recipe's parts can make, however large they get. It
+adds tables for more parts while each stays within `extra_table_size`. That's an optional last
+argument of both calls, and is 250,000 entries by default.
 
-## What's proved, checked and tested
-**Proved of `closest`,** whether or not your promises are true:
-- No recipe uses more of a part than is in stock, or more than `max_parts` parts.
-- Following a recipe with your operations gives exactly its reported value, and so does `evaluate`.
-  Its distance and its number of parts are right too.
-- A recipe with more parts is listed only if it's strictly closer than every shorter one listed.
-- If there's a part in stock, and `max_parts` isn't 0, the list starts with a one-part recipe.
-- A NaN in the stock or the target is always refused. The only other failure is for something that
-  the stock can really make within `max_parts`, whose distance is NaN.
-
-The second and third are **checked on every call:** a recipe is worked out afresh from its
-expression, and passed over if it turns out no closer.
-
-**That the recipes are the closest is only tested.** These steps toward it are proved:
-- The binary search leaves no value out. If the values are in order, it finds just where they cross
-  the target.
-- When a table drops one way to make a value, it keeps another that's in stock beside whatever else
-  the recipe uses. That the two really make the same value is only tested.
-- A scarce stack drops more than that. It's a kit whose only operation is commutative and
-  associative, and in which a part can run out. For whole numbers, and if your promises are true,
-  the ways that it keeps can still make every value from the fewest parts (src/proofs/ends.stet). That
-  proof supposes that the tables were offered every part and every join, and only compared ways of
-  equal value. Both are only tested.
-- If the stock can supply one of the kept ways for each of a recipe's operands, all at once, the
-  search finds such a choice.
-
-It's only tested that every join that matters is tried, that the tables are sorted and merged
-rightly, that the search uses your promises rightly, and that it doesn't stop too soon, as when it
-finds that every longer stack is too tall. So is what `format` writes.
-
-**Proved of `plan`,** whether or not your promises are true:
-- The recipes together, each built as many times as its need asks, use no more of a part than is in
-  stock. The pick list is just what they use, and the kit that's left has the rest, with the same
-  values and operations.
-- There's one recipe for each need, within its limit and its tolerance. Following it gives exactly
-  its reported value, and its distance and its number of parts are right too.
-- A NaN in the stock is always refused. Failing that, so is one in a target or a tolerance. The part
-  or the need that's named really has one.
-- Failing those, a need for 0 copies is always refused, and the first is named.
-
-That the recipes are in stock and meet their needs is **checked on every call.** The plan is worked
-out afresh from its expressions, and the call would panic if they didn't pass.
-
-**That a plan is the best, and that a job is only refused when it can't be done, are only tested.**
-So are which need is named for that, and what happens to a NaN distance.
-
-**All of the proofs have two limits:**
-- They're about calls that return. That a call ends, and doesn't panic, is only tested.
-- They're checked for `Int`, and for the types and functions in demo/ and bench/. To have one
-  checked for yours, repeat its claim from spareparts.stet on a function of your own that calls
-  `closest` or `plan`. You can't import the helpers whose names start with `checked.` or `plans.`,
-  so write out what those say.
-
-The tests in tests/ compare the search with a model that tries every expression, on small random
-stocks of whole numbers, of floats (with rounding, infinities and NaN), and of records such as
-gears. Stacks of up to 24 parts are compared with a model of their own. Plans for up to five needs
-are compared with a model that tries every recipe for every need, and so are plans for up to four
-needs with up to 50 copies each, or three with up to 2^50. What the proof about ends supposes is
-checked for every stack of four entries, with values from 1 to 4 and one or two of each. Other tests
-make false promises at random, or tell 0.0 from -0.0, and expect the first four rules of `closest`
-and the first two of `plan`.
-
-**Speed is only tested.** Shuffled lists of 60 to 90 needs, and stacks with a limit of 2^56, have to
-get the best answers within a test's limit on steps. test/ratios.sh times exact hits at a high limit
-against their own length, and jobs of one need against `closest`.
+### Slow jobs
+A plan never gives up the fewest parts to be quick, and some searches take minutes or more.
+- **Operations that refuse most pairs are slow,** since the search steps over those one at a time.
+  Six gears out of 40 take two minutes, or 18 s if `extra_table_size` is a million. The monotonic
+  promises can even cost time here, and six gears out of 25 take twice as long with them.
+- **Each further need that wants the same scarce parts can multiply the time and the memory.** From
+  one of each resistor, twelve needs of 1,234 take three minutes and 500 MB. So it is with different
+  needs that use up most of the parts near them: two channels of 16 values take under a second, and
+  two of 24 can take minutes. It's worse if they ask for many different numbers of copies.
+- **The order of the list can change the time when needs compete.** One job asked for twelve values
+  three times each, from one of each resistor. It took 0.4 s with equal needs together, and up to
+  22 s shuffled. Needs that hardly compete are quick wherever they stand.
+- **A need that takes a long recipe costs about as much as `closest` does.** If it competes with
+  others, it costs that again each time that it's tried with other parts, and more if several such
+  needs take turns.
+- **A need with a generous limit is slow if it can't do without a part that a need with far more
+  copies wants all of.** A long recipe for the few would beat one more part in each of the many, so
+  those lengths have to be ruled out. Give such a need a limit that you'd really build.
+- **A job that can't be done is slow if its limits are generous,** since it may have to try every
+  length before it gives up on a need. For 8 parts out of 144 resistors, that won't end in practice.
