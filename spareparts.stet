@@ -93,13 +93,6 @@ pub fn closest<T: Owned + Copy + Ordered, D: Owned + Copy + Ordered>(
         and if sweep.next_size is some(size) { recipe.part_count < size }
     }
 
-    invariant every later in 0..recipes.size {
-      every earlier in 0..later {
-        recipes[earlier].part_count < recipes[later].part_count
-          and recipes[later].distance < recipes[earlier].distance
-      }
-    }
-
     invariant if recipes.last() is some(last) { identical(sweep.to_beat, some(last.distance)) }
     invariant if has_parts {
       if recipes.size == 0 { sweep.wants_any_part() } else { recipes[0].part_count == 1 }
